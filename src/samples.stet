@@ -1,0 +1,119 @@
+// Raw mono samples, as they travel through pipes.
+
+// Both formats are little-endian.
+pub table Format | width: Width {
+  s16            | 2
+  f32            | 4
+}
+
+type Width = Int where 2 <= it <= 4
+
+// The value of an s16 sample, or the bits of an f32 one. Silence is 0 in both, so samples can be
+// padded and trimmed without knowing their format.
+pub type Sample = i32
+
+// How far a sample is from silence, in a unit that depends on its format.
+pub type Level = Int where 0 <= it <= max_level
+
+// An f32 sample's level counts 2^-32 of full scale, up to about a million times full scale.
+const float_full_scale = 4_294_967_296.0
+const max_level = 1 << 52
+
+fn float_of(sample: Sample) -> F32 { F32.from_bits(u32.wrap(sample)) }
+
+// Negative zero is silence too, and a filter that inverts the sound gives plenty of it.
+pub fn of_float(value: F32) -> Sample {
+  if value == 0.0 { 0 } else { i32.wrap(value.bits()) }
+}
+
+// Half of full scale, which leaves a filter room for some gain.
+pub fn Format.click(self) -> Sample {
+  match self {
+    :s16 => 16384
+    :f32 => of_float(0.5)
+  }
+}
+
+// Returns none for a float that isn't a number, or is far too large to be sound.
+pub fn Format.level(self, sample: Sample) -> Level? {
+  match self {
+    :s16 => Int(sample).abs()
+    :f32 => (F64(float_of(sample)).abs() * float_full_scale).ceil().to_int(0, max_level)
+  }
+}
+
+pub fn Format.encode(self, sound: [Sample]) -> List<u8> {
+  var bytes = List<u8>()
+  bytes.reserve(sound.size * @width)
+  match self {
+    :s16 => for sample in sound { bytes.put_le16(u16.wrap(i16(sample))) }
+    :f32 => for sample in sound { bytes.put_le32(u32.wrap(sample)) }
+  }
+
+  bytes
+}
+
+fn Format.sample_at(self, bytes: [u8], at: Int) -> Sample? {
+  match self {
+    :s16 => i32(i16.wrap(try bytes.le16(at)))
+    :f32 => of_float(F32.from_bits(try bytes.le32(at)))
+  }
+}
+
+// Turns a pipe's chunks into samples. A chunk may end in the middle of one.
+pub type Decoder { format: Format, leftover: List<u8> }
+
+pub fn Decoder.new(format: Format) -> Decoder { Decoder { format, leftover: [] } }
+
+pub fn Decoder.decode(edit self, chunk: [u8]) -> List<Sample> {
+  @leftover.extend(chunk)
+  var sound = List<Sample>(), at = 0
+  sound.reserve(@leftover.size / @format.width)
+  while @format.sample_at(@leftover, at) is some(sample) {
+    sound.push(sample)
+    at += @format.width
+  }
+
+  @leftover.remove_range(0, at)
+  sound
+}
+
+pub fn Decoder.is_mid_sample(self) -> Bool { not @leftover.is_empty() }
+
+pub data Sum {
+  sound: List<Sample>,
+  clipped: Int = 0,  // how many samples went beyond full scale, and were held at it
+}
+
+// Adds up one part from each branch, sample by sample.
+pub fn Format.add(self, parts: [List<Sample>]) -> Sum {
+  require parts.size > 0 and parts.all(part => part.size == parts[0].size)
+
+  match self {
+    :s16 => add_integers(parts, parts[0].size)
+    :f32 => add_floats(parts, parts[0].size)
+  }
+}
+
+fn add_integers(parts: [List<Sample>], size: Size) -> Sum {
+  var sound = List<Sample>(), clipped = 0
+  for at in 0..size {
+    total = parts.sum(part => Int(part[at]))
+    held = total.clamp(-32768, 32767)
+    if held != total { clipped += 1 }
+    sound.push(i32(held))
+  }
+
+  Sum { sound, clipped }
+}
+
+// Floats have room above full scale, so nothing is clipped. Each sum is rounded to f32 only once.
+fn add_floats(parts: [List<Sample>], size: Size) -> Sum {
+  sound = List.filled_by(size, at => {
+    var total = 0.0
+    for part in parts { total += F64(float_of(part[at])) }
+    of_float(F32(total))
+  })
+
+  Sum { sound }
+}

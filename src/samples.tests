@@ -1,0 +1,35 @@
+expect Format.s16.encode([1, -2, 32767]) == [1, 0, 0xfe, 0xff, 0xff, 0x7f]
+expect Format.f32.encode([of_float(-0.5), 0]) == [0, 0, 0, 0xbf, 0, 0, 0, 0]
+
+test "samples survive being cut into chunks anywhere" (format: Format, values: List<i16>, cut: u8) {
+  sound = values.map(value => if format is :s16 { i32(value) } else { of_float(F32(value) / 7.0) })
+  var decoder = Decoder(format), decoded = List<Sample>()
+  for chunk in format.encode(sound).chunks(Int(cut) % 9 + 1) { decoded += decoder.decode(chunk) }
+  expect decoded == sound and not decoder.is_mid_sample()
+}
+
+test "half a sample is noticed" {
+  var decoder = Decoder(:s16)
+  expect decoder.decode([1, 0, 2]) == [1] and decoder.is_mid_sample()
+}
+
+test "negative zero is silence" {
+  var decoder = Decoder(:f32)
+  expect decoder.decode([0, 0, 0, 0x80]) == [0]
+}
+
+test "a level ignores the sign, and a float that has blown up has none" {
+  expect Format.s16.level(-32768) == 32768
+  expect Format.f32.level(of_float(-0.5)) == Format.f32.level(Format.f32.click())
+  expect Format.f32.level(0) == 0
+  expect Format.f32.level(of_float(each(F32.nan(), F32.infinity(), F32.max_value()))) is none
+}
+
+test "only the whole sum of s16 samples is clipped" {
+  sum = Format.s16.add([[30000, 30000, -30000, 1], [30000, 30000, -30000, 2], [-30000, 0, 0, 3]])
+  expect sum == Sum { sound: [30000, 32767, -32768, 6], clipped: 2 }
+}
+
+test "f32 sums may go beyond full scale" {
+  expect Format.f32.add([[of_float(0.75)], [of_float(0.5)]]) == Sum { sound: [of_float(1.25)] }
+}
