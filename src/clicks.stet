@@ -1,0 +1,57 @@
+// Makes test clicks, and works out from what comes back how far a branch shifts the sound.
+import ./samples { Format, Level, Sample }
+
+// The silence before the first probe's click lets a filter settle, and leaves room for one that
+// moves the sound earlier.
+const first_position = 4096
+
+// Each later probe's click is this much further in. It's prime, so the clicks fall on different
+// places in a block, and it's large enough to show up a delay that drifts.
+const position_step = 7919
+
+// Where the click is in a probe, counting both from 0.
+pub fn position(probe: Int) -> Int { first_position + probe * position_step }
+
+pub fn make(format: Format, at: Size, silence_after: Size) -> List<Sample> {
+  var sound = List.filled(at + 1 + silence_after, i32(0))
+  sound[at] = format.click()
+  sound
+}
+
+pub table Unclear | message: Str {
+  silent          | "the click didn't come out, or comes later than --window allows"
+  unsettled       | "its output hadn't died away by the end of --window"
+  blown_up        | "its output isn't a number, or is far beyond full scale"
+}
+
+// Returns where the click is in a branch's output. The last `quiet_size` samples have to be quiet,
+// or the peak might be noise, or the first ripple of a response that was still building up.
+pub fn find(format: Format, output: [Sample], quiet_size: Size) -> Int {
+  levels = output.map(sample => format.level(sample) else fail Unclear.blown_up)
+  find_peak(levels, quiet_size)
+}
+
+// A linear-phase filter may have a flat top, or a peak on each side of its center, and rounding
+// decides which of those samples is the highest. So this takes the middle of all that come close.
+fn find_peak(levels: [Level], quiet_size: Size) -> Int {
+  peak = levels.max() else 0
+  if peak == 0 { fail Unclear.silent }
+  if levels.last_items(quiet_size).any(level => level > peak / 4) { fail Unclear.unsettled }
+
+  top = peak - peak / 1000
+  first = levels.find_where(level => level >= top) else panic("the peak is in the top")
+  last = levels.find_last_where(level => level >= top) else panic("the peak is in the top")
+  (first + last) / 2
+}
+
+// Returns the shift that every probe measured, or none if they disagree by as much as one sample.
+pub fn steady_shift(shifts: [Int]) -> Int? {
+  claim if result is some(steady) {
+    every shift in shifts { shift == steady }
+  }
+
+  claim (result is none) == (shifts.is_empty() or any shift in shifts { shift != shifts[0] })
+
+  first = try shifts.first()
+  if shifts.all(shift => shift == first) { first } else { none }
+}
