@@ -1,0 +1,65 @@
+// Stands in for /bin/sh on the tests' simulated machine. Its "command" is a list of words, such as
+// "delay=10 block=64", that describe an s16 filter:
+//
+//   delay=N    has a delay line of N samples, and loses what's in it when its input ends
+//   block=N    works on N samples at a time, and drops a last block that isn't full
+//   prepend=N  writes N samples of silence before it reads anything
+//   skip=N     drops its first N samples
+//   lose=N     drops the sample that comes after the first N
+//   gain=N     multiplies by N
+//   stop=N     ends once it has written N samples, with the exit code in code=N
+//   hang=1     never ends
+import io
+import tasks
+import server/scenarios
+
+fn setting(name: Str, default: Int) -> Int {
+  line = Env.args().last() else panic("sh is given a command")
+  word = line.words().first_where(word => word.starts_with("{name}=")) else return default
+  word[name.size + 1..].to_int() else panic("a setting is a number")
+}
+
+pub fn to_bytes(sound: [Int]) -> List<u8> {
+  var bytes = List<u8>()
+  for sample in sound { bytes.put_le16(u16.wrap(sample)) }
+  bytes
+}
+
+pub fn from_bytes(bytes: [u8]) -> List<Int> {
+  bytes.chunks(2).map(pair => Int(i16.wrap(pair.le16(0) else panic("half a sample"))))
+}
+
+fn filter() -> u8 {
+  block_bytes = setting("block", 1) * 2
+  gain = setting("gain", 1)
+  skip = setting("skip", 0)
+  lose = setting("lose", -1)
+  stop = setting("stop", Int.max_value())
+  var line = List.filled(setting("delay", 0), 0), unread = List<u8>(), seen = 0, written = 0
+  io.write_stdout(to_bytes(List.filled(setting("prepend", 0), 0)))
+  while written < stop and io.read_stdin_chunk() is some(chunk) {
+    unread.extend(chunk)
+    whole = unread.size / block_bytes * block_bytes
+    before = line.size
+    for sample in from_bytes(unread[..whole]) {
+      if seen >= skip and seen != lose { line.push(sample * gain) }
+      seen += 1
+    }
+
+    count = min(line.size - before, stop - written)
+    io.write_stdout(to_bytes(line[..count]))
+    written += count
+    line.remove_range(0, count)
+    unread.remove_range(0, whole)
+  }
+
+  if setting("hang", 0) == 1 { _ = tasks.sleep(forever) }
+  code = u8(setting("code", 0))
+  if code != 0 { io.print_error("filter: out of tune") }
+  code
+}
+
+// Runs a test's commands on a machine whose branches are all fake filters.
+pub fn with_filters(main: concurrent fn() -> u8, scene: fn()) {
+  scenarios.run(main, autostart: false, other_programs: _ => filter() catch _ { 141 }, scene)
+}

@@ -1,0 +1,132 @@
+// Runs branches as child processes, and moves samples to and from them. No call waits for any one
+// branch, so a full pipe can't hold up the others.
+import children { Children }
+import exec
+import ./branches { Branch, BranchError, Problem, Setup }
+import ./samples { Decoder, Sample }
+
+const max_last_words = 2000
+
+// Where the branches' standard error goes. Probes start a branch many times over, so they only
+// show what it said if it fails.
+pub type Messages = shown | kept_for_failure
+
+// Dropping this kills the branches, and everything that they've started.
+pub type Pipes {
+  setup: Setup,
+  children: Children<Int>,
+  pipes: List<Pipe>,
+  is_closing: Bool = false,
+}
+
+type Pipe {
+  name: Text,
+  decoder: Decoder,
+  backlog: List<u8> = [],  // input that has to wait until the branch has taken what came before
+  samples_ahead: Int = 0,  // its output so far, less its input
+  last_words: List<u8> = [],
+}
+
+// Each branch is stopped, and fails, if it's still running after `timeout`.
+pub fn Pipes.start(all: [Branch], setup: Setup, messages: Messages, timeout: Duration) -> Pipes {
+  options = exec.Start {
+    input: :pipe,
+    output: :pipe,
+    error: if messages is :shown { :inherit } else { :pipe },
+    group: :tree(0s),
+  }
+
+  // With no room to queue, `send` takes new input only when all the earlier input is written.
+  var running = Children<Int>.new(0)
+  for index, branch in all {
+    started = exec.start(exec.any_program("/bin/sh", ["-c", "--", branch.command]), options)
+    if not running.add(index, started, timeout) { panic("each branch has its own index") }
+  }
+
+  pipes = all.map(branch => Pipe { name: branch.name, decoder: Decoder(setup.format) })
+  Pipes { setup, children: running, pipes }
+}
+
+// Queues the sound for every branch.
+pub fn Pipes.send(edit self, sound: [Sample]) {
+  bytes = @setup.format.encode(sound)
+  for index in 0..@pipes.size {
+    @pipes[index].backlog.extend(bytes)
+    @pipes[index].samples_ahead -= sound.size
+    @hand_over(index)
+  }
+}
+
+// Ends each branch's input, once it has taken all that's queued.
+pub fn Pipes.close(edit self) {
+  @is_closing = true
+  for index in 0..@pipes.size { @hand_over(index) }
+}
+
+fn Pipes.hand_over(edit self, index: Int) {
+  edit backlog = @pipes[index].backlog
+  if not backlog.is_empty() {
+    match @children.send(index, backlog) {
+      :full => return
+      // A branch that has closed its input is judged by its output, and by how it ends.
+      :queued | :closed => backlog.clear()
+    }
+  }
+
+  if @is_closing { @children.close(index) }
+}
+
+// Whether every branch has ended well, and all of its output has been taken.
+pub fn Pipes.is_finished(self) -> Bool { @children.is_empty() }
+
+// Writes and reads until something has happened. Canceling it loses nothing.
+pub fn Pipes.wait(edit self) { @children.wait() }
+
+// Returns the next output that `wait` has read, with the index of its branch.
+pub fn Pipes.next(edit self) -> (Int, List<Sample>)? {
+  while @children.next() is some(event) {
+    match event {
+      :output(index, bytes) => return (index, @pipes[index].receive(bytes, @setup.window))
+      :error(index, bytes) => @pipes[index].keep_last_words(bytes)
+      :writable(index) => @hand_over(index)
+      :exited(index, ending) => if @problem_at_end(index, ending) is some(problem) {
+        fail @pipes[index].error(problem)
+      }
+    }
+  }
+
+  none
+}
+
+fn Pipes.problem_at_end(self, index: Int, ending: exec.RunResult) -> Problem? {
+  match ending.status {
+    :exited(0) if not ending.complete => :left_work_behind
+    :exited(0) if not @is_closing => :ended_early
+    :exited(0) if @pipes[index].decoder.is_mid_sample() => :half_sample
+    :exited(0) => none
+    :exited(code) => :exited(code)
+    :killed(signal) => :killed(signal)
+    :timed_out => :timed_out
+    :needs_terminal => :not_started("it needs the terminal")
+    :not_runnable => :not_started("/bin/sh isn't a program")
+    :failed(reason) => :not_started("{reason}")
+    :too_large | :canceled => panic("output has no limit, and no branch is asked to stop")
+  }
+}
+
+// Without the limit, a branch that writes without reading would fill the memory.
+fn Pipe.receive(edit self, bytes: [u8], max_ahead: Int) -> List<Sample> {
+  sound = @decoder.decode(bytes)
+  @samples_ahead += sound.size
+  if @samples_ahead > max_ahead { fail @error(:flooded) }
+  sound
+}
+
+fn Pipe.keep_last_words(edit self, bytes: [u8]) {
+  @last_words.extend(bytes)
+  @last_words = copy @last_words.last_items(max_last_words)
+}
+
+fn Pipe.error(self, problem: Problem) -> BranchError {
+  BranchError { name: @name, problem, last_words: @last_words.utf8_lossy() }
+}
