@@ -25,6 +25,7 @@ pub data Setup {
   format: Format,
   window: Size,       // the most samples that a branch's response to a click may take
   timeout: Duration,  // for each probe
+  settle: Duration,   // the quiet spell that counts as waiting, when /proc can't tell
 }
 
 pub type Problem =

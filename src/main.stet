@@ -3,7 +3,9 @@ import cli
 import io
 import system
 import ./branches { Branch, BranchError, Setup }
+import ./pipes
 import ./probes
+import ./report
 import ./samples { Format }
 
 // Measures the delays of parallel sound filters. Each branch is given as NAME=COMMAND, and is a
@@ -18,6 +20,8 @@ data Options {
   probes: ProbeCount = 5,  // how many clicks to send through each branch
   window: Window = 32768,  // how many samples of silence follow each click
   timeout: Timeout = 30s,  // how long each probe may take
+  // how long a quiet branch gets to answer, if Linux can't tell that it waits for input
+  settle: Timeout = 100ms,
 }
 
 Options is cli.Cli { format as "--format" }
@@ -32,14 +36,12 @@ type Window = Int where 16 <= it <= 16_777_216
 type Timeout = Duration where it > 0s, "must be more than 0s"
 
 fn Options.setup(self) -> Setup {
-  Setup { format: @format, window: @window, timeout: @timeout }
+  Setup { format: @format, window: @window, timeout: @timeout, settle: @settle }
 }
 
 fn measure(all: [Branch], options: Options) -> u8 {
-  for measured in probes.measure_all(all, options.setup(), options.probes) {
-    Console.print("{measured.name} {measured.shifts}")
-  }
-
+  measured = probes.measure_all(all, options.setup(), options.probes)
+  Console.print(report.text(measured, options.window).trim_end())
   0
 }
 
@@ -58,7 +60,7 @@ fn main() -> u8 {
   measure(all, options) catch failure {
     match failure {
       BranchError(e) => report_branch_error(e)
-      probes.Canceled(_) => panic("only a branch's failure cancels the others")
+      pipes.Canceled(_) => panic("only a branch's failure cancels the others")
     }
   }
 }

@@ -6,10 +6,25 @@ fn failure(message: Str) -> CommandResult {
   CommandResult { exit_code: 1, stderr: "bands: {message}\n" }
 }
 
-test "each branch's shift is measured" with scenarios {
+// The simulated machine has no /proc, so each need is found by waiting for a quiet spell.
+test "each branch's delay and need are measured" with scenarios {
   with_filters(main, () => {
-    expect run_command("measure --probes 2 a='delay=96 block=64' b=prepend=7 c=skip=3 d=gain=-1")
-      == CommandResult { stdout: "a [96, 96]\nb [7, 7]\nc [-3, -3]\nd [0, 0]\n" }
+    result = run_command("measure a='delay=96 block=64' b='prepend=7 block=441' c=skip=3 d=gain=-1")
+    expected = """
+      branch  delay  input needed
+      a          96      about 64
+      b           7     about 441
+      c          -3       about 4
+      d           0       about 1
+
+      """
+    expect result == CommandResult { stdout: expected }
+  })
+}
+
+test "a block that's longer than the window is reported as such" with scenarios {
+  with_filters(main, () => {
+    expect run_command("measure --window 100 a=block=101").stdout.contains("  0      over 100")
   })
 }
 

@@ -2,6 +2,7 @@
 // branch, so a full pipe can't hold up the others.
 import children { Children }
 import exec
+import tasks
 import ./branches { Branch, BranchError, Problem, Setup }
 import ./samples { Decoder, Sample }
 
@@ -81,6 +82,22 @@ pub fn Pipes.is_finished(self) -> Bool { @children.is_empty() }
 
 // Writes and reads until something has happened. Canceling it loses nothing.
 pub fn Pipes.wait(edit self) { @children.wait() }
+
+// The task was canceled, as it is when another branch's probe has failed.
+pub data Canceled {}
+
+pub fn Pipes.wait_for(edit self, limit: Duration) {
+  tasks.limit_waits(limit, () => @wait())
+  if tasks.is_canceled() { fail Canceled {} }
+}
+
+// Kills the branches, and waits until they're gone.
+pub fn Pipes.stop(edit self) { @children.stop_all() }
+
+// The process ID of a branch's shell, or 0 if it's gone.
+pub fn Pipes.pid(self, index: Int) -> Int {
+  @children.child(index).map(child => Exec.pid(child)) else 0
+}
 
 // Returns the next output that `wait` has read, with the index of its branch.
 pub fn Pipes.next(edit self) -> (Int, List<Sample>)? {

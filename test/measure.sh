@@ -3,9 +3,49 @@
 set -eu
 . "$(dirname "$0")/helpers.sh"
 
-expect_exit 0 "$PROGRAM" measure late='head -c 20 /dev/zero; cat' early='tail -c +7'
-expect_line out '^late .10, 10, 10, 10, 10.'
-expect_line out '^early .-3, -3, -3, -3, -3.'
+# A quiet spell would take too long here, so these needs have to come from /proc.
+expect_exit 0 "$PROGRAM" measure --settle 20s \
+  late='head -c 20 /dev/zero; cat' \
+  blocks='dd bs=514 iflag=fullblock status=none' \
+  two_stages='dd bs=200 iflag=fullblock status=none | dd bs=512 iflag=fullblock status=none' \
+  slow_start='(sleep 0.3; cat) | cat' \
+  early='dd bs=6 count=1 iflag=fullblock status=none of=/dev/null; cat' \
+  all_at_once='cat > whole; cat whole'
+expect_line out '^late +10 +1( |$)'
+expect_line out '^blocks +0 +257( |$)'
+expect_line out '^two_stages +0 +300( |$)'
+expect_line out '^slow_start +0 +1( |$)'
+expect_line out '^early +-3 +4( |$)'
+expect_line out '^all_at_once +0 +over 32768( |$)'
+
+# One branch thinks for longer than --settle, one has a second thread, and one never rests.
+cat > filter.py <<'END'
+import os, sys, threading, time
+kind = sys.argv[1]
+if kind == "threads":
+    threading.Thread(target=threading.Event().wait, daemon=True).start()
+if kind == "restless":
+    os.set_blocking(0, False)
+is_first = True
+while (block := sys.stdin.buffer.read(12)) != b"":
+    if block is None:
+        time.sleep(0.001)
+        continue
+    if kind == "thinks" and is_first:
+        end = time.monotonic() + 0.3
+        while time.monotonic() < end:
+            pass
+    is_first = False
+    os.write(1, block)
+END
+expect_exit 0 "$PROGRAM" measure --probes 2 --timeout 8s thinks='python3 filter.py thinks' \
+  threads='python3 filter.py threads' restless='python3 filter.py restless'
+expect_line out '^thinks +0 +6( |$)'
+expect_line out '^threads +0 +about 6( |$)'
+expect_line out '^restless +0 +unknown( |$)'
+
+expect_exit 1 "$PROGRAM" measure a=true
+expect_line err '^bands: a: it ended before its input did$'
 
 expect_exit 1 "$PROGRAM" measure a=cat b=./no-such-filter
 expect_line err 'not found'
