@@ -4,9 +4,14 @@ import io
 import system
 import ./branches { Branch, BranchError, Setup }
 import ./pipes
+import ./plans
 import ./probes
 import ./report
 import ./samples { Format }
+
+// Exit codes. A wrong command line gives 2.
+const branch_failed: u8 = 1
+const delay_varies: u8 = 3
 
 // Measures the delays of parallel sound filters. Each branch is given as NAME=COMMAND, and is a
 // shell command that reads and writes raw mono samples.
@@ -17,6 +22,7 @@ Action is cli.Cli
 
 data Options {
   format: Format = :s16,   // little-endian 16-bit integers or 32-bit floats
+  rate: Rate?,             // samples per second, to show delays in milliseconds too
   probes: ProbeCount = 5,  // how many clicks to send through each branch
   window: Window = 32768,  // how many samples of silence follow each click
   timeout: Timeout = 30s,  // how long each probe may take
@@ -33,6 +39,7 @@ type Branches = List<Branch>
 // One probe couldn't show that a delay varies. The upper limits keep a probe within memory.
 type ProbeCount = Int where 2 <= it <= 1000
 type Window = Int where 16 <= it <= 16_777_216
+type Rate = Int where it >= 1
 type Timeout = Duration where it > 0s, "must be more than 0s"
 
 fn Options.setup(self) -> Setup {
@@ -41,8 +48,9 @@ fn Options.setup(self) -> Setup {
 
 fn measure(all: [Branch], options: Options) -> u8 {
   measured = probes.measure_all(all, options.setup(), options.probes)
-  Console.print(report.text(measured, options.window).trim_end())
-  0
+  plan = plans.make(measured)
+  Console.print(report.text(measured, plan, options.rate))
+  if plan is none { delay_varies } else { 0 }
 }
 
 fn complain(exit_code: u8, message: Str) -> u8 {
@@ -51,7 +59,7 @@ fn complain(exit_code: u8, message: Str) -> u8 {
 
 fn report_branch_error(e: BranchError) -> u8 {
   if not e.last_words.is_blank() { io.print_error(e.last_words.trim_end()) }
-  complain(1, "{e.name}: {e.problem.message()}")
+  complain(branch_failed, "{e.name}: {e.problem.message()}")
 }
 
 fn main() -> u8 {

@@ -9,16 +9,37 @@ fn failure(message: Str) -> CommandResult {
 // The simulated machine has no /proc, so each need is found by waiting for a quiet spell.
 test "each branch's delay and need are measured" with scenarios {
   with_filters(main, () => {
-    result = run_command("measure a='delay=96 block=64' b='prepend=7 block=441' c=skip=3 d=gain=-1")
+    result = run_command(
+      "measure --rate 16000 " + "a='delay=96 block=64' b='prepend=7 block=441' c=skip=3 d=gain=-1"
+    )
     expected = """
-      branch  delay  input needed
-      a          96      about 64
-      b           7     about 441
-      c          -3       about 4
-      d           0       about 1
+      branch  delay  input needed  padding
+      a          96      about 64        0
+      b           7     about 441       89
+      c          -3       about 4       99
+      d           0       about 1       96
+
+      Overall delay: 96 samples (6.00 ms), set by a.
+      With the wait for input: at least 440 samples (27.50 ms), set by b.
 
       """
     expect result == CommandResult { stdout: expected }
+  })
+}
+
+test "a delay that slips by one sample is reported, and gets no padding" with scenarios {
+  with_filters(main, () => {
+    expected = """
+      branch   delay  input needed  padding
+      a            5       about 1        -
+      b       varies       about 1        -
+
+      The delay of b varies between probes: 20, 20, 20, 19, 19 samples.
+      The branches can't be lined up.
+
+      """
+    expect run_command("measure a=delay=5 b='delay=20 lose=25000'")
+      == CommandResult { exit_code: 3, stdout: expected }
   })
 }
 

@@ -9,7 +9,8 @@ const poll_interval = 2ms
 
 pub type Need =
   | found(Answer)
-  | over_window    // It didn't answer to a whole window, and may be waiting for the end of input.
+  // It didn't answer to a whole window, and may be waiting for the end of input.
+  | over_window(Int)
   | never_at_rest  // It stayed busy for the whole timeout, so there's no telling.
 
 pub data Answer {
@@ -63,7 +64,7 @@ type Run { pipes: Pipes, sent: Int = 0, received: Int = 0 }
 
 fn Prober.search(edit self) -> Need {
   limit = @setup.window
-  needed = smallest(limit, count => @answers_to(count)) else return :over_window
+  needed = smallest(limit, count => @answers_to(count)) else return :over_window(limit)
   :found(Answer { needed, unprompted: @unprompted, is_exact: @is_exact })
 }
 

@@ -2,23 +2,49 @@
 import unicode
 import ./clicks
 import ./needs { Need }
+import ./plans { Plan }
 import ./probes { Measurement }
 
-pub fn text(all: [Measurement], window: Int) -> Text {
-  var rows: List<List<Text>> = [["branch", "delay", "input needed"]]
-  for branch in all {
-    delay = clicks.steady_shift(branch.shifts).map(shift => "{shift}") else "varies"
-    rows.push([branch.name, delay, need_cell(branch.need, window)])
+// `rate` is in samples per second. The last line has no line break.
+pub fn text(all: [Measurement], plan: Plan?, rate: Int?) -> Text {
+  var rows: List<List<Text>> = [["branch", "delay", "input needed", "padding"]]
+  var notes = List<Text>()
+  for index, branch in all {
+    steady = clicks.steady_shift(branch.shifts)
+    delay = steady.map(shift => "{shift}") else "varies"
+    padding = plan.map(known => "{known.padding[index]}") else "-"
+    rows.push([branch.name, delay, need_cell(branch.need), padding])
+    if steady is none {
+      shifts = branch.shifts.map(shift => "{shift}").join(", ")
+      notes.push("The delay of {branch.name} varies between probes: {shifts} samples.")
+    }
   }
 
-  unicode.format_table(rows, [:left, :right, :right])
+  if plan is some(known) {
+    live = known.live_delay(all)
+    notes.push("Overall delay: {length(known.overall, rate)}, set by {all[known.slowest].name}.")
+    notes.push(
+      "With the wait for input: at least {length(live.samples, rate)}, "
+        + "set by {all[live.branch].name}."
+    )
+  } else {
+    notes.push("The branches can't be lined up.")
+  }
+
+  unicode.format_table(rows, [:left, :right, :right, :right]) + "\n" + notes.join("\n")
 }
 
-fn need_cell(need: Need, window: Int) -> Text {
+fn need_cell(need: Need) -> Text {
   match need {
     :found(answer) if answer.is_exact => "{answer.needed}"
     :found(answer) => "about {answer.needed}"
-    :over_window => "over {window}"
+    :over_window(window) => "over {window}"
     :never_at_rest => "unknown"
   }
+}
+
+fn length(count: Int, rate: Int?) -> Text {
+  in_samples = count.with_noun("sample", "samples")
+  per_second = rate else return in_samples
+  "{in_samples} ({(F64(count) * 1000.0 / F64(per_second)).to_fixed(2)} ms)"
 }

@@ -17,6 +17,13 @@ expect_line out '^two_stages +0 +300( |$)'
 expect_line out '^slow_start +0 +1( |$)'
 expect_line out '^early +-3 +4( |$)'
 expect_line out '^all_at_once +0 +over 32768( |$)'
+expect_line out '^Overall delay: 10 samples, set by late.$'
+expect_line out '^With the wait for input: at least 32,?768 samples, set by all_at_once.$'
+
+# This branch is a sample later each time that it starts.
+expect_exit 3 "$PROGRAM" measure steady=cat creeping='head -c 2 /dev/zero >> lead; cat lead -'
+expect_line out '^creeping +varies '
+expect_line out '^The delay of creeping varies between probes: [0-9]+, '
 
 # One branch thinks for longer than --settle, one has a second thread, and one never rests.
 cat > filter.py <<'END'
