@@ -13,8 +13,6 @@ spec fn padded(padding: Int, heard: [Sample], position: Int) -> Sample {
   heard.get(position - padding) else 0
 }
 
-spec fn Lane.due_at(self, position: Int) -> Sample { padded(@padding, @heard, position) }
-
 fn Lane.new(padding: Size) -> Lane {
   Lane { padding, heard: proof_only([]), first: 0, kept: List.filled(padding, i32(0)) }
 }
@@ -45,7 +43,7 @@ fn Lane.forget_before(edit self, position: Size) {
 }
 
 // Everything before `position` has been given out.
-pub type Aligner { lanes: List<Lane>, position: Size }
+pub type Aligner { lanes: List<Lane>, pub readonly position: Size }
   claim every lane in @lanes { lane.first <= @position <= lane.first + lane.kept.size }
 
 pub fn Aligner.new(plan: Plan) -> Aligner {
@@ -76,7 +74,7 @@ pub data StoppedShort { branch: Int, missing: Int }
 
 // Returns each branch's last part, once they've all ended. Every branch has to have reached `due`,
 // where the input's last sample belongs. The parts go on from there for as long as any has sound.
-pub fn Aligner.finish(take self, due: Int) -> List<List<Sample>> {
+pub fn Aligner.finish(self, due: Int) -> List<List<Sample>> {
   var end = max(due, @position)
   for branch, lane in @lanes {
     if lane.end() < due { fail StoppedShort { branch, missing: due - lane.end() } }

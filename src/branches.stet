@@ -37,6 +37,7 @@ pub type Problem =
   | left_work_behind
   | half_sample
   | flooded
+  | stopped_short(Int)
   | unclear(clicks.Unclear)
 
 pub fn Problem.message(self) -> Text {
@@ -49,6 +50,7 @@ pub fn Problem.message(self) -> Text {
     :left_work_behind => "it ended while a process that it had started was still running"
     :half_sample => "its output ends in the middle of a sample"
     :flooded => "its output got more than --window samples ahead of its input"
+    :stopped_short(missing) => "its output stopped {missing.with_noun("sample", "samples")} short"
     :unclear(reason) => reason.message
   }
 }

@@ -7,6 +7,7 @@
 //   skip=N     drops its first N samples
 //   lose=N     drops the sample that comes after the first N
 //   gain=N     multiplies by N
+//   echo=N     adds half of the sample from N before
 //   stop=N     ends once it has written N samples, with the exit code in code=N
 //   hang=1     never ends
 import io
@@ -32,18 +33,22 @@ pub fn from_bytes(bytes: [u8]) -> List<Int> {
 fn filter() -> u8 {
   block_bytes = setting("block", 1) * 2
   gain = setting("gain", 1)
+  echo = setting("echo", 0)
   skip = setting("skip", 0)
   lose = setting("lose", -1)
   stop = setting("stop", Int.max_value())
-  var line = List.filled(setting("delay", 0), 0), unread = List<u8>(), seen = 0, written = 0
+  var line = List.filled(setting("delay", 0), 0), unread = List<u8>(), written = 0
+  var heard = List<Int>()
   io.write_stdout(to_bytes(List.filled(setting("prepend", 0), 0)))
   while written < stop and io.read_stdin_chunk() is some(chunk) {
     unread.extend(chunk)
     whole = unread.size / block_bytes * block_bytes
     before = line.size
     for sample in from_bytes(unread[..whole]) {
-      if seen >= skip and seen != lose { line.push(sample * gain) }
-      seen += 1
+      seen = heard.size
+      echoed = if echo > 0 { heard.get(seen - echo) else 0 } else { 0 }
+      if seen >= skip and seen != lose { line.push((sample + echoed / 2) * gain) }
+      heard.push(sample)
     }
 
     count = min(line.size - before, stop - written)

@@ -1,22 +1,29 @@
 // bands measure NAME=COMMAND...
+// bands mix NAME=COMMAND... < IN > OUT
 import cli
 import io
 import system
+import unix
 import ./branches { Branch, BranchError, Setup }
+import ./mixer
 import ./pipes
 import ./plans
 import ./probes
 import ./report
 import ./samples { Format }
 
-// Exit codes. A wrong command line gives 2.
+// Exit codes.
 const branch_failed: u8 = 1
+const bad_input: u8 = 2  // as for a wrong command line
 const delay_varies: u8 = 3
+const output_lost: u8 = 4
+const output_closed: u8 = 141  // as if by SIGPIPE
 
-// Measures the delays of parallel sound filters. Each branch is given as NAME=COMMAND, and is a
-// shell command that reads and writes raw mono samples.
+// Measures the delays of parallel sound filters, and adds up their outputs in step. Each branch is
+// given as NAME=COMMAND, and is a shell command that reads and writes raw mono samples.
 type Action =
   | measure(branches: Branches, Options)  // report each branch's delay
+  | mix(branches: Branches, Options)  // measure them, then mix standard input to standard output
 
 Action is cli.Cli
 
@@ -53,6 +60,30 @@ fn measure(all: [Branch], options: Options) -> u8 {
   if plan is none { delay_varies } else { 0 }
 }
 
+fn mix(all: [Branch], options: Options) -> u8 {
+  if Terminal.is_terminal(:output) {
+    return complain(bad_input, "the mix is raw samples, so send it to a file or a pipe")
+  }
+
+  measured = probes.measure_all(all, options.setup(), options.probes)
+  planned = plans.make(measured)
+  io.print_error(report.text(measured, planned, options.rate))
+  plan = planned else return delay_varies
+  clipped = mixer.run(all, measured, plan, options.setup())
+  if clipped > 0 {
+    io.print_error("The mix is clipped at {clipped.with_noun("sample", "samples")}.")
+  }
+
+  0
+}
+
+fn run(action: Action) -> u8 {
+  match action {
+    :measure(all, options) => measure(all, options)
+    :mix(all, options) => mix(all, options)
+  }
+}
+
 fn complain(exit_code: u8, message: Str) -> u8 {
   io.report(exit_code, "bands: {system.unquoted_line(message)}")
 }
@@ -64,10 +95,14 @@ fn report_branch_error(e: BranchError) -> u8 {
 
 fn main() -> u8 {
   action = cli.read<Action>("bands") catch e { return cli.report(e) }
-  :measure(all, options) = action
-  measure(all, options) catch failure {
+  run(action) catch failure {
     match failure {
       BranchError(e) => report_branch_error(e)
+      mixer.InputError(:half_sample) =>
+        complain(bad_input, "the input ends in the middle of a sample")
+      mixer.InputError(:unreadable(reason)) => complain(bad_input, "can't read the input: {reason}")
+      io.Error(e) if e.reason is :closed => output_closed
+      io.Error(e) => complain(output_lost, "the mix is incomplete: {e.unquoted()}")
       pipes.Canceled(_) => panic("only a branch's failure cancels the others")
     }
   }

@@ -1,6 +1,6 @@
 // These tests run the real main on a simulated machine. The scripts in test/ use real processes.
-import server/scenarios { CommandResult, run_command }
-import ./fake_filter { with_filters }
+import server/scenarios { CommandResult, becomes_true, run_command, start_command }
+import ./fake_filter { from_bytes, to_bytes, with_filters }
 
 fn failure(message: Str) -> CommandResult {
   CommandResult { exit_code: 1, stderr: "bands: {message}\n" }
@@ -74,5 +74,104 @@ test "a wrong command line is refused" with scenarios {
   with_filters(main, () => {
     line = each("", "measure", "measure cat", "measure a=cat a=cat", "measure --probes 1 a=cat")
     expect run_command(line).exit_code == 2
+  })
+}
+
+data Mixed { exit_code: Int = 0, sound: List<Int>, complaint: Text = "" }
+
+// Mixes with few and short probes. The complaint is the line after the report, if there is one.
+fn run_mix(arguments: Str, input: [u8]) -> Mixed {
+  process =
+    start_command("mix --probes 2 --window 600 --settle 4ms {arguments}", piped_input: input)
+  exit_code = process.wait_for_exit(1h) else panic("the mix hung")
+  stderr = process.stderr()
+  last_line = stderr.lines().last() else ""
+  complaint = if last_line.starts_with("With the wait") { "" } else { last_line }
+  Mixed { exit_code, sound: from_bytes(process.stdout_bytes()), complaint }
+}
+
+data Delay { samples: u8, block: u8, is_prepended: Bool }
+
+test "branches that only delay add up to the delayed input, to its last sample" (
+  first: Delay,
+  others: (Delay?, Delay?),
+  input: List<i8>,
+) with scenarios {
+  delays = [some(first), others.0, others.1].filter_map(delay => delay)
+  var arguments = "", slowest = 0
+  for index, delay in delays {
+    kind = if delay.is_prepended { "prepend" } else { "delay" }
+    arguments.add(" b{index}='{kind}={delay.samples} block={Int(delay.block) + 1}'")
+    slowest = max(slowest, Int(delay.samples))
+  }
+
+  sound = input.map(sample => Int(sample))
+  expected = List.filled(slowest, 0) + sound.map(sample => sample * delays.size)
+  with_filters(main, () => {
+    expect run_mix(arguments, to_bytes(sound)) == Mixed { sound: expected }
+  })
+}
+
+test "a branch that moves the sound earlier is lined up too" with scenarios {
+  with_filters(main, () => {
+    input = to_bytes([0, 0, 0, 1, 2])
+    expect run_mix("a=skip=2 b=delay=1", input) == Mixed { sound: [0, 0, 0, 0, 2, 4] }
+    expect run_mix("a=skip=2 b=skip=3", input) == Mixed { sound: [0, 2, 4] }
+  })
+}
+
+test "a branch's ringing goes on past the end of the input" with scenarios {
+  with_filters(main, () => {
+    expect run_mix("a='delay=2 block=50' b=echo=4", to_bytes([10, 20]))
+      == Mixed { sound: [0, 0, 20, 40, 0, 0, 5, 10] }
+  })
+}
+
+test "clipping is reported" with scenarios {
+  with_filters(main, () => {
+    expect run_mix("a=gain=1 b=gain=1", to_bytes([20000, 5, -20000]))
+      == Mixed { sound: [32767, 10, -32768], complaint: "The mix is clipped at 2 samples." }
+  })
+}
+
+test "nothing is mixed if a delay varies" with scenarios {
+  with_filters(main, () => {
+    expect run_mix("a=delay=5 b=lose=5000", to_bytes([1, 2]))
+      == Mixed { exit_code: 3, sound: [], complaint: "The branches can't be lined up." }
+  })
+}
+
+test "a branch that passes its probes and then stops short fails the mix" with scenarios {
+  with_filters(main, () => {
+    mixed = run_mix("a=delay=5 b=stop=20000", to_bytes(List.filled(20001, 1)))
+    expect mixed.exit_code == 1 and mixed.complaint == "bands: b: its output stopped 1 sample short"
+  })
+}
+
+test "input that ends in the middle of a sample is mixed, and then reported" with scenarios {
+  with_filters(main, () => {
+    expect run_mix("a=delay=1", [7, 0, 9]) == Mixed {
+      exit_code: 2,
+      sound: [0, 7],
+      complaint: "bands: the input ends in the middle of a sample",
+    }
+  })
+}
+
+test "live input comes out as soon as every branch has answered" with scenarios {
+  with_filters(main, () => {
+    process = start_command("mix --window 600 a='delay=1 block=4' b=gain=10")
+    process.type_bytes(to_bytes([1, 2, 3, 4, 5]))
+    expect becomes_true(1m, () => from_bytes(process.stdout_bytes()) == [0, 11, 22, 33])
+    expect process.wait_for_exit(1h) is none
+    process.close_input()
+    expect process.wait_for_exit(1m) == 0
+    expect from_bytes(process.stdout_bytes()) == [0, 11, 22, 33, 44, 55]
+  })
+}
+
+test "samples aren't written to a terminal" with scenarios {
+  with_filters(main, () => {
+    expect run_command("mix a=gain=1", has_terminal: true).exit_code == 2
   })
 }

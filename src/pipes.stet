@@ -77,6 +77,11 @@ fn Pipes.hand_over(edit self, index: Int) {
   if @is_closing { @children.close(index) }
 }
 
+pub fn Pipes.size(self) -> Size { @pipes.size }
+
+// Whether the branch is so far behind with its input that more would only pile up.
+pub fn Pipes.has_backlog(self, index: Int) -> Bool { not @pipes[index].backlog.is_empty() }
+
 // Whether every branch has ended well, and all of its output has been taken.
 pub fn Pipes.is_finished(self) -> Bool { @children.is_empty() }
 

@@ -1,0 +1,100 @@
+// Streams standard input through all the branches, and writes their sum to standard output.
+import io
+import system
+import tasks
+import ./aligner { Aligner, StoppedShort }
+import ./branches { Branch, BranchError, Setup }
+import ./pipes { Pipes }
+import ./plans { Plan }
+import ./probes { Measurement }
+import ./samples { Decoder, Format, Sample }
+
+const chunk_bytes = 65536
+
+pub type InputError = unreadable(Text) | half_sample
+
+type Mixer {
+  format: Format,
+  overall_delay: Int,
+  flush_size: Int,
+  pipes: Pipes,
+  aligner: Aligner,
+  input: Decoder,
+  input_size: Int = 0,
+  has_input_ended: Bool = false,
+  clipped: Int = 0,
+}
+
+// Returns how many samples of the mix were clipped. There's no timeout, since live input may pause
+// and a branch may think for as long as its input calls for.
+pub fn run(all: [Branch], measured: [Measurement], plan: Plan, setup: Setup) -> Int {
+  flush_sizes = measured.map(branch => branch.need.silence_to_flush(setup.window))
+  var mixer = Mixer {
+    format: setup.format,
+    overall_delay: plan.overall,
+    flush_size: flush_sizes.max() else panic("there's a branch"),
+    pipes: Pipes.start(all, setup, :shown, forever),
+    aligner: Aligner(plan),
+    input: Decoder(setup.format),
+  }
+
+  while not mixer.pipes.is_finished() { mixer.step() }
+
+  last_parts = mixer.aligner.finish(mixer.due()) catch StoppedShort(e) {
+    fail BranchError { name: all[e.branch].name, problem: :stopped_short(e.missing) }
+  }
+
+  mixer.write(last_parts)
+  if mixer.input.is_mid_sample() { fail InputError.half_sample }
+  mixer.clipped
+}
+
+// The size of the mix that carries all of the input so far.
+fn Mixer.due(self) -> Int { @input_size + @overall_delay }
+
+fn Mixer.step(edit self) {
+  if @wants_input() {
+    (_, input) = tasks.race(() => @pipes.wait(), () => Stdin.read(chunk_bytes))
+    @handle_input(input)
+  } else {
+    @pipes.wait()
+  }
+
+  while @pipes.next() is some((branch, sound)) { @aligner.add(branch, sound) }
+  @write(@aligner.take_ready(@due()))
+}
+
+// Input is read only when the mix can't go on without it. So a slow branch or a slow reader holds
+// the input back, while a branch that needs a great deal before it answers still gets it.
+fn Mixer.wants_input(self) -> Bool {
+  if @has_input_ended { return false }
+  @aligner.position >= @due() or any branch in 0..@pipes.size() {
+    @aligner.is_waiting_for(branch) and not @pipes.has_backlog(branch)
+  }
+}
+
+fn Mixer.handle_input(edit self, input: Stdin.read) {
+  match input {
+    :ok(bytes) => {
+      sound = @input.decode(bytes)
+      @input_size += sound.size
+      @pipes.send(sound)
+    }
+    // Most filters write one sample for each that they read, and would end with the last of the
+    // sound still inside them. Silence pushes it out.
+    :closed => {
+      @pipes.send(List.filled(@flush_size, i32(0)))
+      @pipes.close()
+      @has_input_ended = true
+    }
+    :canceled | :timed_out => {}  // A branch had news first.
+    :failed(reason) => fail InputError.unreadable("{reason}")
+    :malformed => fail InputError.unreadable("the read broke")
+  }
+}
+
+fn Mixer.write(edit self, parts: [List<Sample>]) {
+  sum = @format.add(parts)
+  @clipped += sum.clipped
+  if not sum.sound.is_empty() { io.write_stdout(@format.encode(sum.sound)) }
+}
