@@ -1,0 +1,66 @@
+#!/bin/sh
+# Mixes through real pipes, with far more sound than they hold.
+set -eu
+. "$(dirname "$0")/helpers.sh"
+
+# Writes half an hour at 16 kHz, and what three delays of up to 1,000 samples should make of it.
+python3 - <<'END'
+import random
+from array import array
+random.seed(1)
+sound = [random.randint(-10000, 10000) for _ in range(28_801)]
+open("in", "wb").write(array("h", sound).tobytes() * 1000)
+open("expected", "wb").write(bytes(2000) + array("h", (3 * x for x in sound)).tobytes() * 1000)
+END
+
+late='late=head -c 2000 /dev/zero; cat'
+blocks='blocks=(head -c 14 /dev/zero; cat) | dd bs=50001 iflag=fullblock status=none'
+expect_exit 0 "$PROGRAM" mix "$late" "$blocks" plain=cat < in
+cmp out expected
+
+# One branch doesn't answer until it has all the input, which comes through a pipe this time.
+cat in | expect_exit 0 "$PROGRAM" mix "$late" "$blocks" all_at_once='cat > whole; cat whole'
+cmp out expected
+
+# A branch passes its probes, and crashes in the mix.
+expect_exit 1 "$PROGRAM" mix plain=cat \
+  fragile='head -c 1000000; ! read -r _ || exit 7' < in
+expect_line err '^bands: fragile: it exited with code 7$'
+
+expect_exit 4 sh -c '"$PROGRAM" mix plain=cat < in > /dev/full'
+expect_line err '^bands: the mix is incomplete: '
+
+expect_exit 2 "$PROGRAM" mix plain=cat < .
+expect_line err "^bands: can't read the input: "
+
+# Endless input stops when the reader does.
+(code=0; "$PROGRAM" mix plain=cat < /dev/zero 2> err || code=$?; echo $code > code) | head -c 1 > out
+expect_line code '^141$'
+
+# Tries for 10 seconds.
+eventually() {
+  for _ in $(seq 100); do
+    if "$@"; then return; fi
+    sleep 0.1
+  done
+  echo "never true: $*"
+  exit 1
+}
+
+# However the rig is ended, so is each process of a branch. They all share this one's lock.
+is_unlocked() { flock -n lock true; }
+mkfifo live
+for signal in TERM KILL; do
+  rm -f out
+  "$PROGRAM" mix stubborn='trap "" TERM; flock lock sh -c "cat; [ ! -s out ] || sleep 60"' \
+    < live > out 2> err &
+  rig=$!
+  exec 3> live
+  printf 'ab' >&3
+  eventually test -s out
+  if is_unlocked; then echo "the branch should hold the lock"; exit 1; fi
+  kill -$signal $rig
+  wait $rig || true
+  exec 3>&-
+  eventually is_unlocked
+done
