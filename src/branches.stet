@@ -20,6 +20,22 @@ pub Branch is FromText {
   }
 }
 
+// A delay that the user wants a branch lined up by, whatever the probes find.
+pub data StatedDelay { name: Text, samples: Int }
+
+pub StatedDelay is Shown {
+  fn text(self) -> Text { "{@name}={@samples}" }
+}
+
+pub StatedDelay is FromText {
+  misfit = "must be NAME=SAMPLES"
+
+  fn read(text: Str) -> StatedDelay? {
+    (name, some(number)) = text.cut('=') else return none
+    StatedDelay { name, samples: try number.to_int() }
+  }
+}
+
 // What the user has said about all of the branches.
 pub data Setup {
   format: Format,

@@ -4,11 +4,11 @@ import cli
 import io
 import system
 import unix
-import ./branches { Branch, BranchError, Setup }
+import ./branches { Branch, BranchError, Setup, StatedDelay }
 import ./mixer
 import ./pipes
 import ./plans
-import ./probes
+import ./probes { Measurement }
 import ./report
 import ./samples { Format }
 
@@ -28,16 +28,17 @@ type Action =
 Action is cli.Cli
 
 data Options {
-  format: Format = :s16,   // little-endian 16-bit integers or 32-bit floats
-  rate: Rate?,             // samples per second, to show delays in milliseconds too
-  probes: ProbeCount = 5,  // how many clicks to send through each branch
-  window: Window = 32768,  // how many samples of silence follow each click
-  timeout: Timeout = 30s,  // how long each probe may take
+  format: Format = :s16,     // little-endian 16-bit integers or 32-bit floats
+  rate: Rate?,               // samples per second, to show delays in milliseconds too
+  delay: List<StatedDelay>,  // line this branch up by this delay, whatever the probes find
+  probes: ProbeCount = 5,    // how many clicks to send through each branch
+  window: Window = 32768,    // how many samples of silence follow each click
+  timeout: Timeout = 30s,    // how long each probe may take
   // how long a quiet branch gets to answer, if Linux can't tell that it waits for input
   settle: Timeout = 100ms,
 }
 
-Options is cli.Cli { format as "--format" }
+Options is cli.Cli { format as "--format", delay as "--delay NAME=SAMPLES" }
 
 type Branches = List<Branch>
   where it.size > 0 and Set.of(it.map(branch => branch.name)).size == it.size,
@@ -53,8 +54,34 @@ fn Options.setup(self) -> Setup {
   Setup { format: @format, window: @window, timeout: @timeout, settle: @settle }
 }
 
+fn Options.check_delays(self, all: [Branch]) {
+  for stated in @delay {
+    if not all.any(branch => branch.name == stated.name) {
+      fail cli.invalid("bands", "--delay names {stated.name}, which isn't a branch")
+    }
+
+    if @delay.count(other => other.name == stated.name) > 1 {
+      fail cli.invalid("bands", "--delay names {stated.name} twice")
+    }
+
+    if not -@window <= stated.samples <= @window {
+      fail cli.invalid("bands", "the --delay of {stated.name} is longer than --window")
+    }
+  }
+}
+
+fn take_measurements(all: [Branch], options: Options) -> List<Measurement> {
+  options.check_delays(all)
+  var measured = probes.measure_all(all, options.setup(), options.probes)
+  for edit branch in measured {
+    branch.stated_delay = options.delay.first_where(stated => stated.name == branch.name)?.samples
+  }
+
+  measured
+}
+
 fn measure(all: [Branch], options: Options) -> u8 {
-  measured = probes.measure_all(all, options.setup(), options.probes)
+  measured = take_measurements(all, options)
   plan = plans.make(measured)
   Console.print(report.text(measured, plan, options.rate))
   if plan is none { delay_varies } else { 0 }
@@ -65,16 +92,13 @@ fn mix(all: [Branch], options: Options) -> u8 {
     return complain(bad_input, "the mix is raw samples, so send it to a file or a pipe")
   }
 
-  measured = probes.measure_all(all, options.setup(), options.probes)
+  measured = take_measurements(all, options)
   planned = plans.make(measured)
   io.print_error(report.text(measured, planned, options.rate))
   plan = planned else return delay_varies
-  clipped = mixer.run(all, measured, plan, options.setup())
-  if clipped > 0 {
-    io.print_error("The mix is clipped at {clipped.with_noun("sample", "samples")}.")
-  }
-
-  0
+  outcome = mixer.run(all, measured, plan, options.setup())
+  for line in report.warnings(outcome) { io.print_error(line) }
+  if outcome.slips.is_empty() { 0 } else { delay_varies }
 }
 
 fn run(action: Action) -> u8 {
@@ -97,6 +121,7 @@ fn main() -> u8 {
   action = cli.read<Action>("bands") catch e { return cli.report(e) }
   run(action) catch failure {
     match failure {
+      cli.Error(e) => cli.report(e)
       BranchError(e) => report_branch_error(e)
       mixer.InputError(:half_sample) =>
         complain(bad_input, "the input ends in the middle of a sample")

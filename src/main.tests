@@ -35,7 +35,7 @@ test "a delay that slips by one sample is reported, and gets no padding" with sc
       b       varies       about 1        -
 
       The delay of b varies between probes: 20, 20, 20, 19, 19 samples.
-      The branches can't be lined up.
+      The branches can't be lined up, unless you state each varying delay with --delay.
 
       """
     expect run_command("measure a=delay=5 b='delay=20 lose=25000'")
@@ -81,8 +81,7 @@ data Mixed { exit_code: Int = 0, sound: List<Int>, complaint: Text = "" }
 
 // Mixes with few and short probes. The complaint is the line after the report, if there is one.
 fn run_mix(arguments: Str, input: [u8]) -> Mixed {
-  process =
-    start_command("mix --probes 2 --window 600 --settle 4ms {arguments}", piped_input: input)
+  process = start_command("mix --probes 2 --window 600 {arguments}", piped_input: input)
   exit_code = process.wait_for_exit(1h) else panic("the mix hung")
   stderr = process.stderr()
   last_line = stderr.lines().last() else ""
@@ -136,8 +135,38 @@ test "clipping is reported" with scenarios {
 
 test "nothing is mixed if a delay varies" with scenarios {
   with_filters(main, () => {
-    expect run_mix("a=delay=5 b=lose=5000", to_bytes([1, 2]))
-      == Mixed { exit_code: 3, sound: [], complaint: "The branches can't be lined up." }
+    expect run_mix("a=delay=5 b=lose=5000", to_bytes([1, 2])) == Mixed {
+      exit_code: 3,
+      sound: [],
+      complaint: "The branches can't be lined up, unless you state each varying delay with --delay.",
+    }
+  })
+}
+
+test "a stated delay is used, and the variation is still reported" with scenarios {
+  with_filters(main, () => {
+    arguments = "--delay b=1 a=delay=3 b='delay=1 lose=5000'"
+    expect run_mix(arguments, to_bytes([1, 2])) == Mixed { sound: [0, 0, 0, 2, 4] }
+
+    expected = """
+      branch   delay  input needed  padding
+      a            3       about 1        0
+      b       varies       about 1        2
+
+      The delay of b varies between probes: 1, 0, 0, 0, 0 samples.
+      The delay of b is taken as 1 sample, as --delay says.
+      Overall delay: 3 samples, set by a.
+      With the wait for input: at least 3 samples, set by a.
+
+      """
+    expect run_command("measure {arguments}") == CommandResult { stdout: expected }
+  })
+}
+
+test "a stated delay that makes no sense is refused" with scenarios {
+  with_filters(main, () => {
+    delay = each("b=1", "a=x", "a", "a=1 --delay a=1", "a=32769", "a=-9223372036854775808")
+    expect run_command("measure --delay {delay} a=gain=1").exit_code == 2
   })
 }
 
@@ -145,6 +174,14 @@ test "a branch that passes its probes and then stops short fails the mix" with s
   with_filters(main, () => {
     mixed = run_mix("a=delay=5 b=stop=20000", to_bytes(List.filled(20001, 1)))
     expect mixed.exit_code == 1 and mixed.complaint == "bands: b: its output stopped 1 sample short"
+  })
+}
+
+test "a branch that passes its probes and then loses a sample is reported" with scenarios {
+  with_filters(main, () => {
+    mixed = run_mix("a=delay=5 b=lose=20000", to_bytes(List.filled(20001, 1)))
+    expect mixed.exit_code == 3
+    expect mixed.complaint == "The delay of b didn't hold during the mix: it lost 1 sample or more."
   })
 }
 

@@ -13,6 +13,11 @@ const chunk_bytes = 65536
 
 pub type InputError = unreadable(Text) | half_sample
 
+pub data Outcome {
+  clipped: Int,
+  slips: List<(Text, Int)>,  // the branches that gained or lost samples, and how many they gained
+}
+
 type Mixer {
   format: Format,
   overall_delay: Int,
@@ -25,9 +30,9 @@ type Mixer {
   clipped: Int = 0,
 }
 
-// Returns how many samples of the mix were clipped. There's no timeout, since live input may pause
-// and a branch may think for as long as its input calls for.
-pub fn run(all: [Branch], measured: [Measurement], plan: Plan, setup: Setup) -> Int {
+// There's no timeout, since live input may pause, and a branch may think for as long as its input
+// calls for.
+pub fn run(all: [Branch], measured: [Measurement], plan: Plan, setup: Setup) -> Outcome {
   flush_sizes = measured.map(branch => branch.need.silence_to_flush(setup.window))
   var mixer = Mixer {
     format: setup.format,
@@ -46,7 +51,13 @@ pub fn run(all: [Branch], measured: [Measurement], plan: Plan, setup: Setup) -> 
 
   mixer.write(last_parts)
   if mixer.input.is_mid_sample() { fail InputError.half_sample }
-  mixer.clipped
+
+  var slips = List<(Text, Int)>()
+  for index, branch in measured {
+    if branch.slip(mixer.pipes.surplus(index)) is some(gained) { slips.push((branch.name, gained)) }
+  }
+
+  Outcome { clipped: mixer.clipped, slips }
 }
 
 // The size of the mix that carries all of the input so far.

@@ -24,7 +24,7 @@ type Pipe {
   name: Text,
   decoder: Decoder,
   backlog: List<u8> = [],  // input that has to wait until the branch has taken what came before
-  samples_ahead: Int = 0,  // its output so far, less its input
+  surplus: Int = 0,        // its output so far, less its input
   last_words: List<u8> = [],
 }
 
@@ -53,7 +53,7 @@ pub fn Pipes.send(edit self, sound: [Sample]) {
   bytes = @setup.format.encode(sound)
   for index in 0..@pipes.size {
     @pipes[index].backlog.extend(bytes)
-    @pipes[index].samples_ahead -= sound.size
+    @pipes[index].surplus -= sound.size
     @hand_over(index)
   }
 }
@@ -81,6 +81,9 @@ pub fn Pipes.size(self) -> Size { @pipes.size }
 
 // Whether the branch is so far behind with its input that more would only pile up.
 pub fn Pipes.has_backlog(self, index: Int) -> Bool { not @pipes[index].backlog.is_empty() }
+
+// How many more samples the branch has written than it has been sent.
+pub fn Pipes.surplus(self, index: Int) -> Int { @pipes[index].surplus }
 
 // Whether every branch has ended well, and all of its output has been taken.
 pub fn Pipes.is_finished(self) -> Bool { @children.is_empty() }
@@ -137,10 +140,10 @@ fn Pipes.problem_at_end(self, index: Int, ending: exec.RunResult) -> Problem? {
 }
 
 // Without the limit, a branch that writes without reading would fill the memory.
-fn Pipe.receive(edit self, bytes: [u8], max_ahead: Int) -> List<Sample> {
+fn Pipe.receive(edit self, bytes: [u8], max_surplus: Int) -> List<Sample> {
   sound = @decoder.decode(bytes)
-  @samples_ahead += sound.size
-  if @samples_ahead > max_ahead { fail @error(:flooded) }
+  @surplus += sound.size
+  if @surplus > max_surplus { fail @error(:flooded) }
   sound
 }
 

@@ -14,24 +14,31 @@ pub type Plan {
   claim every i in 0..@shifts.size { @padding[i] >= 0 and @shifts[i] + @padding[i] == @overall }
   claim @shifts[@slowest] == @overall
 
-// Returns none if any branch's delay varies.
+// Returns none if a branch's delay varies, and the user hasn't stated one.
 pub fn make(all: [Measurement]) -> Plan? {
   require all.size > 0
 
-  // No branch is padded for a delay that one of its probes contradicts.
+  // A branch is lined up by the delay that the user stated, or else by one that every probe found.
   claim if result is some(plan) {
-    plan.shifts.size == all.size and every i in 0..all.size {
-      every shift in all[i].shifts { shift == plan.shifts[i] }
-    }
+    plan.shifts.size == all.size and every i in 0..all.size { is_justified(plan.shifts[i], all[i]) }
   }
 
-  claim (result is not none) == every branch in all { is_steady(branch.shifts) }
+  claim (result is not none)
+    == every branch in all { branch.stated_delay is not none or is_steady(branch.shifts) }
 
   var shifts = List<Int>()
-  for branch in all { shifts.push(try clicks.steady_shift(branch.shifts)) }
+  for branch in all {
+    shifts.push(try (branch.stated_delay else clicks.steady_shift(branch.shifts)))
+  }
+
   slowest = shifts.find_max_by(shift => shift) else panic("there's a branch")
   overall = shifts[slowest]
   Plan { padding: shifts.map(shift => overall - shift), shifts, overall, slowest }
+}
+
+spec fn is_justified(delay: Int, branch: Measurement) -> Bool {
+  if branch.stated_delay is some(stated) { return delay == stated }
+  branch.shifts.size > 0 and every shift in branch.shifts { shift == delay }
 }
 
 spec fn is_steady(shifts: [Int]) -> Bool {

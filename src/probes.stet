@@ -10,6 +10,20 @@ pub data Measurement {
   name: Text,
   shifts: List<Int>,  // how many samples later the click came out, in each probe
   need: Need,
+  surpluses: List<Int> = [],  // how many more samples came out than went in, in each probe
+  stated_delay: Int? = none,
+}
+
+// Compares a whole run's surplus with the probes'. Returns about how many samples the branch gained
+// or lost on the way, unless blocks that weren't full at the end could explain that. A user who
+// has stated the branch's delay has already accepted that it isn't exact.
+pub fn Measurement.slip(self, surplus: Int) -> Int? {
+  if @stated_delay is not none { return none }
+  :found(answer) = @need else return none
+  beyond = surplus - surplus.clamp(try @surpluses.min(), try @surpluses.max())
+
+  // Two stages of a pipeline may each drop or fill a last block.
+  if beyond.abs() > 2 * (answer.needed - 1) { beyond } else { none }
 }
 
 // The branches are measured side by side, but no branch runs beside another copy of itself.
@@ -19,19 +33,20 @@ pub fn measure_all(all: [Branch], setup: Setup, probe_count: Size) -> List<Measu
 
 fn measure(branch: Branch, setup: Setup, probe_count: Size) -> Measurement {
   need = needs.measure(branch, setup)
-  shifts = List.filled_by(probe_count, probe => measure_shift(branch, setup, need, probe))
-  Measurement { name: branch.name, shifts, need }
-}
+  var shifts = List<Int>(), surpluses = List<Int>()
+  for probe in 0..probe_count {
+    sent_at = clicks.position(probe)
+    input = clicks.make(setup.format, sent_at, need.silence_to_flush(setup.window))
+    output = run_to_end(branch, setup, input)
+    found_at = clicks.find(setup.format, output, setup.window / 4) catch reason {
+      fail BranchError { name: branch.name, problem: :unclear(reason) }
+    }
 
-fn measure_shift(branch: Branch, setup: Setup, need: Need, probe: Int) -> Int {
-  sent_at = clicks.position(probe)
-  input = clicks.make(setup.format, sent_at, need.silence_to_flush(setup.window))
-  output = run_to_end(branch, setup, input)
-  found_at = clicks.find(setup.format, output, setup.window / 4) catch reason {
-    fail BranchError { name: branch.name, problem: :unclear(reason) }
+    shifts.push(found_at - sent_at)
+    surpluses.push(output.size - input.size)
   }
 
-  found_at - sent_at
+  Measurement { name: branch.name, shifts, need, surpluses }
 }
 
 fn run_to_end(branch: Branch, setup: Setup, input: [Sample]) -> List<Sample> {

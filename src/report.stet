@@ -1,6 +1,7 @@
 // Words the measurements for the user.
 import unicode
 import ./clicks
+import ./mixer { Outcome }
 import ./needs { Need }
 import ./plans { Plan }
 import ./probes { Measurement }
@@ -18,6 +19,10 @@ pub fn text(all: [Measurement], plan: Plan?, rate: Int?) -> Text {
       shifts = branch.shifts.map(shift => "{shift}").join(", ")
       notes.push("The delay of {branch.name} varies between probes: {shifts} samples.")
     }
+
+    if branch.stated_delay is some(stated) {
+      notes.push("The delay of {branch.name} is taken as {length(stated, none)}, as --delay says.")
+    }
   }
 
   if plan is some(known) {
@@ -28,10 +33,23 @@ pub fn text(all: [Measurement], plan: Plan?, rate: Int?) -> Text {
         + "set by {all[live.branch].name}."
     )
   } else {
-    notes.push("The branches can't be lined up.")
+    notes.push("The branches can't be lined up, unless you state each varying delay with --delay.")
   }
 
   unicode.format_table(rows, [:left, :right, :right, :right]) + "\n" + notes.join("\n")
+}
+
+pub fn warnings(outcome: Outcome) -> List<Text> {
+  var lines = outcome.slips.map(((name, gained)) => {
+    change = "{if gained > 0 { "gained" } else { "lost" }} {length(gained.abs(), none)}"
+    "The delay of {name} didn't hold during the mix: it {change} or more."
+  })
+
+  if outcome.clipped > 0 {
+    lines.push("The mix is clipped at {length(outcome.clipped, none)}.")
+  }
+
+  lines
 }
 
 fn need_cell(need: Need) -> Text {
