@@ -34,6 +34,11 @@ pub fn find(format: Format, output: [Sample], quiet_size: Size) -> Int {
 // A linear-phase filter may have a flat top, or a peak on each side of its center, and rounding
 // decides which of those samples is the highest. So this takes the middle of all that come close.
 fn find_peak(levels: [Level], quiet_size: Size) -> Int {
+  // A click that's only delayed, and perhaps scaled, is found at its exact sample.
+  claim every at in 0..levels.size - quiet_size {
+    if is_lone_click(levels, at) { succeeds and result == at }
+  }
+
   peak = levels.max() else 0
   if peak == 0 { fail Unclear.silent }
   if levels.last_items(quiet_size).any(level => level > peak / 4) { fail Unclear.unsettled }
@@ -42,6 +47,10 @@ fn find_peak(levels: [Level], quiet_size: Size) -> Int {
   first = levels.find_where(level => level >= top) else panic("the peak is in the top")
   last = levels.find_last_where(level => level >= top) else panic("the peak is in the top")
   (first + last) / 2
+}
+
+spec fn is_lone_click(levels: [Level], at: Int) -> Bool {
+  every i, level in levels { (level > 0) == (i == at) }
 }
 
 // Returns the shift that every probe measured, or none if they disagree by as much as one sample.

@@ -88,12 +88,20 @@ pub data Sum {
 // Adds up one part from each branch, sample by sample.
 pub fn Format.add(self, parts: [List<Sample>]) -> Sum {
   require parts.size > 0 and parts.all(part => part.size == parts[0].size)
+  claim result.sound.size == parts[0].size
+
+  // An s16 sum is exact whenever it fits, and never wraps around.
+  claim if self is :s16 {
+    every at, sample in result.sound { sample == total_at(parts, at).clamp(-32768, 32767) }
+  }
 
   match self {
     :s16 => add_integers(parts, parts[0].size)
     :f32 => add_floats(parts, parts[0].size)
   }
 }
+
+spec fn total_at(parts: [List<Sample>], at: Int) -> Int { parts.sum(part => Int(part[at])) }
 
 fn add_integers(parts: [List<Sample>], size: Size) -> Sum {
   var sound = List<Sample>(), clipped = 0
