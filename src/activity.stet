@@ -35,8 +35,11 @@ fn read_tree(root: Int) -> List<Thread>? {
     for name in names {
       id = try name.to_int()
       folder: Path = "/proc/{pid}/task/{id}"
-      status = io.read("{folder}/status").utf8_lossy()
+
+      // The order matters. If the switches were counted first, the thread could then run and block
+      // again, and would seem never to have moved.
       waits_in = io.read_text("{folder}/wchan")
+      status = io.read("{folder}/status").utf8_lossy()
       threads.push(try parse_thread(id, status, waits_in, is_alone: names.size == 1))
       for child in io.read_text("{folder}/children").words() { pids.push(try child.to_int()) }
     }

@@ -94,18 +94,19 @@ fn Run.watch(edit self, setup: Setup, edit is_exact: Bool) -> Bool {
   received_before = @received
   pid = @pipes.pid(0)
   loop {
-    // The pipes are written and read between the two looks. So if no thread has run meanwhile, no
-    // input or output is still on its way.
     before = activity.look(pid)
     @pipes.wait_for(poll_interval)
     while @pipes.next() is some((_, sound)) { @received += sound.size }
     if @received > received_before { return true }
 
+    // If the pipes are clear between two looks, and no thread has run, nothing is on its way.
+    is_in_transit = @pipes.is_in_transit(0)
     after = activity.look(pid)
+    is_still = after == before and not is_in_transit
     now = Clock.monotonic()
     match after.activity() {
-      :waiting_for_input => if after == before { return false }
-      :unsure => if after == before and now - quiet_since >= setup.settle {
+      :waiting_for_input => if is_still { return false }
+      :unsure => if is_still and now - quiet_since >= setup.settle {
         is_exact = false
         return false
       }

@@ -2,6 +2,7 @@
 // branch, so a full pipe can't hold up the others.
 import children { Children }
 import exec
+import net
 import tasks
 import ./branches { Branch, BranchError, Problem, Setup }
 import ./samples { Decoder, Sample }
@@ -17,6 +18,7 @@ pub type Pipes {
   setup: Setup,
   children: Children<Int>,
   pipes: List<Pipe>,
+  bytes_sent: Int = 0,
   is_closing: Bool = false,
 }
 
@@ -51,6 +53,7 @@ pub fn Pipes.start(all: [Branch], setup: Setup, messages: Messages, timeout: Dur
 // Queues the sound for every branch.
 pub fn Pipes.send(edit self, sound: [Sample]) {
   bytes = @setup.format.encode(sound)
+  @bytes_sent += bytes.size
   for index in 0..@pipes.size {
     @pipes[index].backlog.extend(bytes)
     @pipes[index].surplus -= sound.size
@@ -81,6 +84,14 @@ pub fn Pipes.size(self) -> Size { @pipes.size }
 
 // Whether the branch is so far behind with its input that more would only pile up.
 pub fn Pipes.has_backlog(self, index: Int) -> Bool { not @pipes[index].backlog.is_empty() }
+
+// Whether some of the branch's input has yet to be written, or some of its output to be read. On a
+// busy machine, a short wait can run out before it has done either.
+pub fn Pipes.is_in_transit(self, index: Int) -> Bool {
+  child = @children.child(index) else return false
+  (Exec.stream(child, :input) is some(input) and Net.bytes_written(input) < @bytes_sent)
+    or (Exec.stream(child, :output) is some(output) and Net.peek(output) is :has_input)
+}
 
 // How many more samples the branch has written than it has been sent.
 pub fn Pipes.surplus(self, index: Int) -> Int { @pipes[index].surplus }

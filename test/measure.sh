@@ -20,6 +20,15 @@ expect_line out '^all_at_once +0 +over 32768( |$)'
 expect_line out '^Overall delay: 10 samples, set by late.$'
 expect_line out '^With the wait for input: at least 32,?768 samples, set by all_at_once.$'
 
+# With this many branches, the rig is often late to write their input and read their answers.
+set --
+for n in $(seq 100); do
+  set -- "$@" "quick$n=cat"
+  if [ "$n" -le 20 ]; then set -- "$@" "wide$n=dd bs=200002 iflag=fullblock status=none"; fi
+done
+expect_exit 0 "$PROGRAM" measure --probes 2 --window 150000 --settle 20s "$@"
+[ "$(grep -cE '^(quick[0-9]+ +0 +1|wide[0-9]+ +0 +100001) +0$' out)" = 120 ] || { cat out; exit 1; }
+
 # This branch is a sample later each time that it starts.
 expect_exit 3 "$PROGRAM" measure steady=cat creeping='head -c 2 /dev/zero >> lead; cat lead -'
 expect_line out '^creeping +varies '
