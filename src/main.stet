@@ -83,7 +83,7 @@ fn take_measurements(all: [Branch], options: Options) -> List<Measurement> {
 fn measure(all: [Branch], options: Options) -> u8 {
   measured = take_measurements(all, options)
   plan = plans.make(measured)
-  Console.print(report.text(measured, plan, options.rate))
+  io.write_stdout(report.text(measured, plan, options.rate) + "\n")
   if plan is none { delay_varies } else { 0 }
 }
 
@@ -127,7 +127,7 @@ fn main() -> u8 {
         complain(bad_input, "the input ends in the middle of a sample")
       mixer.InputError(:unreadable(reason)) => complain(bad_input, "can't read the input: {reason}")
       io.Error(e) if e.reason is :closed => output_closed
-      io.Error(e) => complain(output_lost, "the mix is incomplete: {e.unquoted()}")
+      io.Error(e) => complain(output_lost, "the output is incomplete: {e.unquoted()}")
       pipes.Canceled(_) => panic("only a branch's failure cancels the others")
     }
   }

@@ -82,7 +82,9 @@ data Mixed { exit_code: Int = 0, sound: List<Int>, complaint: Text = "" }
 // Mixes with few and short probes. The complaint is the line after the report, if there is one.
 fn run_mix(arguments: Str, input: [u8]) -> Mixed {
   process = start_command("mix --probes 2 --window 600 {arguments}", piped_input: input)
-  exit_code = process.wait_for_exit(1h) else panic("the mix hung")
+
+  // A simulation may stall a branch for two hours, and the mix waits for it.
+  exit_code = process.wait_for_exit(24h) else panic("the mix hung")
   stderr = process.stderr()
   last_line = stderr.lines().last() else ""
   complaint = if last_line.starts_with("With the wait") { "" } else { last_line }
@@ -192,6 +194,14 @@ test "input that ends in the middle of a sample is mixed, and then reported" wit
       sound: [0, 7],
       complaint: "bands: the input ends in the middle of a sample",
     }
+  })
+}
+
+test "whatever happens to a branch, a mix that succeeds is whole" with scenarios {
+  with_filters(main, () => {
+    mixed = simulate(() => run_mix("a='delay=2 block=3' b=gain=10", to_bytes([1, 2])))
+    whole = [0, 0, 11, 22]
+    expect if mixed.exit_code == 0 { mixed.sound == whole } else { whole.starts_with(mixed.sound) }
   })
 }
 

@@ -71,9 +71,9 @@ fn Pipes.hand_over(edit self, index: Int) {
   edit backlog = @pipes[index].backlog
   if not backlog.is_empty() {
     match @children.send(index, backlog) {
-      :full => return
-      // A branch that has closed its input is judged by its output, and by how it ends.
-      :queued | :closed => backlog.clear()
+      :queued => backlog.clear()
+      // A branch that has closed its input keeps its backlog too, which holds the mix's input back.
+      :full | :closed => return
     }
   }
 

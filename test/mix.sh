@@ -28,7 +28,8 @@ expect_exit 1 "$PROGRAM" mix plain=cat \
 expect_line err '^bands: fragile: it exited with code 7$'
 
 expect_exit 4 sh -c '"$PROGRAM" mix plain=cat < in > /dev/full'
-expect_line err '^bands: the mix is incomplete: '
+expect_line err '^bands: the output is incomplete: '
+expect_exit 4 sh -c '"$PROGRAM" measure plain=cat > /dev/full'
 
 expect_exit 2 "$PROGRAM" mix plain=cat < .
 expect_line err "^bands: can't read the input: "
@@ -36,6 +37,15 @@ expect_line err "^bands: can't read the input: "
 # Endless input stops when the reader does.
 (code=0; "$PROGRAM" mix plain=cat < /dev/zero 2> err || code=$?; echo $code > code) | head -c 1 > out
 expect_line code '^141$'
+
+# A branch that stalls holds the input back, so it doesn't pile up in memory. `cat` shares the rig's
+# place in the file, and gets what was left unread.
+for stall in 'sleep 2' 'exec <&-; sleep 2'; do
+  {
+    expect_exit 1 "$PROGRAM" mix plain=cat stalls="head -c 1000000; ! read -r _ || { $stall; exit 7; }"
+    [ "$(cat | wc -c)" -gt 55000000 ] || { echo "too much was read during '$stall'"; exit 1; }
+  } < in
+done
 
 # Tries for 10 seconds.
 eventually() {
