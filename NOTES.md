@@ -15,3 +15,28 @@
 4. The overall delay is the slowest branch's, and the report names that branch.
 5. If a branch fails or stops short, the run fails. I never take part of a mix for the whole.
 6. No mix of block sizes makes the rig hang, and no branch outlives it.
+
+## Other rules
+- A branch is started many times while it's measured, but never beside another copy of itself.
+  Different branches run side by side.
+- A branch's standard error is shown during the mix. In a probe, its end is shown only if the branch's
+  process fails.
+- The click is half of full scale. The first comes after 4,096 samples, and each probe's is 7,919
+  later than the one before.
+- A peak whose middle falls between two samples is rounded down. A delay may be negative.
+- No delay is given for a branch that's silent, whose output isn't finite, or that's above a quarter of
+  its peak in the last quarter window.
+- A branch fails if its output gets more than `--window` samples ahead of its input, if it ends before
+  its input does, or if it leaves a process running.
+- Of branches that tie for the slowest, the first is named.
+- What a branch writes before it has any input doesn't count as an answer.
+- "Input needed" is "over N" if a whole window got no answer, and "unknown" if the branch stayed busy
+  for all of `--timeout`. Such a branch can still be mixed, but isn't checked for gained or lost
+  samples, and nor is one with a `--delay`.
+- That check is made when the mix ends, and allows for twice the input needed, less two samples, since
+  last blocks may be dropped or filled.
+- `--delay` also overrides a steady delay, and can't be longer than `--window`.
+- `--timeout` is only for probes. The mix waits for as long as a branch or the input takes.
+- A branch that's never quite silent, as with dither, makes the mix about a window longer.
+- f32 sums aren't clipped, and negative zero is written as zero.
+- The mix isn't written to a terminal.
