@@ -8,6 +8,7 @@
 //   lose=N     drops the sample that comes after the first N
 //   gain=N     multiplies by N
 //   echo=N     adds half of the sample from N before
+//   faint=N    adds a fifth of the sample from N before, which the probes allow late in the window
 //   stop=N     ends once it has written N samples, with the exit code in code=N
 //   hang=1     never ends
 import io
@@ -30,10 +31,14 @@ pub fn from_bytes(bytes: [u8]) -> List<Int> {
   bytes.chunks(2).map(pair => Int(i16.wrap(pair.le16(0) else panic("half a sample"))))
 }
 
+// The sample from `age` before the next one. An age of 0 turns the effect off.
+fn earlier(sound: [Int], age: Int) -> Int { sound.get(sound.size - age) else 0 }
+
 fn filter() -> u8 {
   block_bytes = setting("block", 1) * 2
   gain = setting("gain", 1)
   echo = setting("echo", 0)
+  faint = setting("faint", 0)
   skip = setting("skip", 0)
   lose = setting("lose", -1)
   stop = setting("stop", Int.max_value())
@@ -46,8 +51,8 @@ fn filter() -> u8 {
     before = line.size
     for sample in from_bytes(unread[..whole]) {
       seen = heard.size
-      echoed = if echo > 0 { heard.get(seen - echo) else 0 } else { 0 }
-      if seen >= skip and seen != lose { line.push((sample + echoed / 2) * gain) }
+      value = sample + earlier(heard, echo) / 2 + earlier(heard, faint) / 5
+      if seen >= skip and seen != lose { line.push(value * gain) }
       heard.push(sample)
     }
 

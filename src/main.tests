@@ -80,8 +80,9 @@ test "a wrong command line is refused" with scenarios {
 data Mixed { exit_code: Int = 0, sound: List<Int>, complaint: Text = "" }
 
 // Mixes with few and short probes. The complaint is the line after the report, if there is one.
-fn run_mix(arguments: Str, input: [u8]) -> Mixed {
-  process = start_command("mix --probes 2 --window 600 {arguments}", piped_input: input)
+fn run_mix(arguments: Str, input: [u8], window: Int = 600, probes: Int = 2) -> Mixed {
+  command = "mix --probes {probes} --window {window} {arguments}"
+  process = start_command(command, piped_input: input)
 
   // A simulation may stall a branch for two hours, and the mix waits for it.
   exit_code = process.wait_for_exit(24h) else panic("the mix hung")
@@ -125,6 +126,35 @@ test "a branch's ringing goes on past the end of the input" with scenarios {
   with_filters(main, () => {
     expect run_mix("a='delay=2 block=50' b=echo=4", to_bytes([10, 20]))
       == Mixed { sound: [0, 0, 20, 40, 0, 0, 5, 10] }
+  })
+}
+
+// The mix of one sample of 1000 through a plain branch and one with `faint={age}`.
+fn with_faint_echo(age: Int) -> Mixed { Mixed { sound: [2000] + List.filled(age - 1, 0) + [200] } }
+
+test "an echo from more than half a window later is kept" with scenarios {
+  with_filters(main, () => {
+    expect run_mix("a=gain=1 b=faint=19001", to_bytes([1000]), window: 32768)
+      == with_faint_echo(19001)
+  })
+}
+
+test "an echo is pushed out of a branch that drops its last block" with scenarios {
+  with_filters(main, () => {
+    branches = each("a=gain=1 b='block=600 faint=700'", "b='block=600 faint=700' a=gain=1")
+    expect run_mix(branches, to_bytes([1000]), window: 1000) == with_faint_echo(700)
+  })
+}
+
+// A block of 17 is longer than the window, so that branch's need isn't known.
+test "an echo in the window's last sample is kept, wherever in a block it falls" with scenarios {
+  with_filters(main, () => {
+    block = each(1, 5, 16, 17)
+    for lead in 0..block {
+      silence = List.filled(lead, 0)
+      expect run_mix("a=gain=1 b='block={block} faint=16'", to_bytes(silence + [1000]), window: 16)
+        == Mixed { sound: silence + with_faint_echo(16).sound }
+    }
   })
 }
 
