@@ -71,6 +71,17 @@ fn Options.check_delays(self, all: [Branch]) {
 }
 
 fn take_measurements(all: [Branch], options: Options) -> List<Measurement> {
+  claim before probes.measure_all(_, _, count) { count == options.probes }
+
+  // The rig never picks a delay. A branch only has a stated one if --delay gave it.
+  claim if succeeds {
+    every branch in result {
+      if branch.stated_delay is some(delay) {
+        any stated in options.delay { stated.name == branch.name and stated.samples == delay }
+      }
+    }
+  }
+
   options.check_delays(all)
   var measured = probes.measure_all(all, options.setup(), options.probes)
   for edit branch in measured {

@@ -175,6 +175,25 @@ test "nothing is mixed if a delay varies" with scenarios {
   })
 }
 
+test "a delay that only a later probe finds to vary isn't mixed" with scenarios {
+  with_filters(main, () => {
+    expect run_mix("a='block=64 lose=50000'", to_bytes([1, 2]), probes: 8) == Mixed {
+      exit_code: 3,
+      sound: [],
+      complaint: "The branches can't be lined up, unless you state each varying delay with --delay.",
+    }
+  })
+}
+
+test "there are as many probes as were asked for, and each is reported" with scenarios {
+  with_filters(main, () => {
+    count = each(2, 5, 6, 12)
+    result = run_command("measure --window 100 --probes {count} a='delay=1 lose=5000'")
+    expect result.exit_code == 3
+    expect result.stdout.contains("between probes: 1{", 0".repeat(count - 1)} samples.")
+  })
+}
+
 test "a stated delay is used, and the variation is still reported" with scenarios {
   with_filters(main, () => {
     arguments = "--delay b=1 a=delay=3 b='delay=1 lose=5000'"

@@ -28,10 +28,20 @@ pub fn Measurement.slip(self, surplus: Int) -> Int? {
 
 // The branches are measured side by side, but no branch runs beside another copy of itself.
 pub fn measure_all(all: [Branch], setup: Setup, probe_count: Size) -> List<Measurement> {
+  claim if succeeds { result.size == all.size }
+  claim before measure(_, _, count) { count == probe_count }
+
   tasks.map(all, branch => measure(branch, setup, probe_count))
 }
 
 fn measure(branch: Branch, setup: Setup, probe_count: Size) -> Measurement {
+  // Every probe that was asked for is run, and none of their findings is left out.
+  claim if succeeds {
+    result.shifts.size == probe_count and clicks.find.calls.size == probe_count
+  }
+
+  claim if succeeds { result.name == branch.name and result.stated_delay is none }
+
   need = needs.measure(branch, setup)
   var shifts = List<Int>(), surpluses = List<Int>()
   for probe in 0..probe_count {
