@@ -7,6 +7,9 @@
 - **Does the "overall delay" include the wait for input?** The report gives it both ways, each with
   its own branch, since the two branches may differ.
 - **May a branch whose delay varies be mixed at all?** Only at a delay that the user states.
+- **What if a branch rings for longer than `--window`, or for ever?** Rule 2 can't be met by waiting,
+  since the rig has to end (rule 6). So the mix is written as far as the window, and then the run
+  fails and names the branch. What counts as still sounding is under "Other rules".
 
 ## What must always hold
 1. Branches that only delay my sound line up to the exact sample.
@@ -38,5 +41,11 @@
 - `--delay` also overrides a steady delay, and can't be longer than `--window`.
 - `--timeout` is only for probes. The mix waits for as long as a branch or the input takes.
 - A branch that's never quite silent, as with dither, makes the mix about a window longer.
+- After the window, a branch counts as quiet up to twice its own noise, which is the loudest that it
+  gets in the second half of a run of silence. An f32 branch is also quiet up to 2^-24 of full scale.
+- A branch that stays above that, at one steady level of at most 1% of full scale, gets a warning, and
+  the mix succeeds. Fixed-point filters stick like that, and no window would be long enough.
+- The mix fails if a branch gives less than a quarter window of output to check its end by.
+- If an end is cut off and a delay also slips, both are reported, and the exit code is 1.
 - f32 sums aren't clipped, and negative zero is written as zero.
 - The mix isn't written to a terminal.

@@ -44,6 +44,11 @@ When the input ends, the rig sends silence to push out what's still inside the f
 longer than the input by the overall delay, and by any ringing after that. **A branch's whole response,
 with its delay, has to fit in `--window`,** which is 32,768 samples unless you raise it.
 
+To check that it did, the rig sends as much silence again, and listens. If a branch is still sounding,
+the rig says that its end is cut off, and exits with 1. Run it again with a larger `--window`. A
+branch's own noise doesn't count, and nor does a sound that's lost in it. An echo that comes after
+both stretches of silence, with nothing in the second, can't be noticed.
+
 If a branch's delay varies between probes, the report lists what each found, and nothing is mixed. To
 go ahead anyway, state the delay yourself, as in `--delay high=12`. An s16 sum that's too loud is
 clipped, and the rig says at how many samples.
@@ -51,7 +56,7 @@ clipped, and the rig says at how many samples.
 | Exit code | Meaning |
 |-|-|
 | 0 | All went well |
-| 1 | A branch failed, stopped short or couldn't be measured |
+| 1 | A branch failed, stopped short, couldn't be measured or was still sounding after `--window` |
 | 2 | The command line is wrong, or the input is unreadable or ends in the middle of a sample |
 | 3 | A delay varies between probes, or a branch gained or lost samples during the mix |
 | 4 | The output couldn't be written. A closed pipe gives 141 |

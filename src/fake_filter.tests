@@ -9,6 +9,9 @@
 //   gain=N     multiplies by N
 //   echo=N     adds half of the sample from N before
 //   faint=N    adds a fifth of the sample from N before, which the probes allow late in the window
+//   ring=N     feeds back a fifth of its output from N before
+//   hiss=N     adds N to one sample in seven, whatever its input
+//   stick=N    adds N to every sample from its first sound on
 //   stop=N     ends once it has written N samples, with the exit code in code=N
 //   hang=1     never ends
 import io
@@ -39,11 +42,14 @@ fn filter() -> u8 {
   gain = setting("gain", 1)
   echo = setting("echo", 0)
   faint = setting("faint", 0)
+  ring = setting("ring", 0)
+  hiss = setting("hiss", 0)
+  stick = setting("stick", 0)
   skip = setting("skip", 0)
   lose = setting("lose", -1)
   stop = setting("stop", Int.max_value())
   var line = List.filled(setting("delay", 0), 0), unread = List<u8>(), written = 0
-  var heard = List<Int>()
+  var heard = List<Int>(), made = List<Int>(), offset = 0
   io.write_stdout(to_bytes(List.filled(setting("prepend", 0), 0)))
   while written < stop and io.read_stdin_chunk() is some(chunk) {
     unread.extend(chunk)
@@ -51,9 +57,13 @@ fn filter() -> u8 {
     before = line.size
     for sample in from_bytes(unread[..whole]) {
       seen = heard.size
-      value = sample + earlier(heard, echo) / 2 + earlier(heard, faint) / 5
-      if seen >= skip and seen != lose { line.push(value * gain) }
+      value =
+        sample + earlier(heard, echo) / 2 + earlier(heard, faint) / 5 + earlier(made, ring) / 5
+      if sample != 0 { offset = stick }
+      noise = offset + if seen % 7 == 0 { hiss } else { 0 }
+      if seen >= skip and seen != lose { line.push(value * gain + noise) }
       heard.push(sample)
+      made.push(value)
     }
 
     count = min(line.size - before, stop - written)

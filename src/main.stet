@@ -109,6 +109,7 @@ fn mix(all: [Branch], options: Options) -> u8 {
   plan = planned else return delay_varies
   outcome = mixer.run(all, measured, plan, options.setup())
   for line in report.warnings(outcome) { io.print_error(line) }
+  if outcome.endings.any(((_, ending)) => ending.is_cut_off) { return branch_failed }
   if outcome.slips.is_empty() { 0 } else { delay_varies }
 }
 

@@ -158,6 +158,74 @@ test "an echo in the window's last sample is kept, wherever in a block it falls"
   })
 }
 
+const b_is_cut_off = "The end of b is cut off: it was still sounding after --window."
+
+test "a branch that rings for longer than the window fails the mix" with scenarios {
+  with_filters(main, () => {
+    gap = List.filled(59, 0)
+    first_two = [2000] + gap + [200]
+    expect run_mix("a=gain=1 b=ring=60", to_bytes([1000]), window: 100)
+      == Mixed { exit_code: 1, sound: first_two, complaint: b_is_cut_off }
+    expect run_mix("a=gain=1 b=ring=60", to_bytes([1000]), window: 240)
+      == Mixed { sound: first_two + gap + [40] + gap + [8] + gap + [1] }
+  })
+}
+
+// A need of 1 or 5 is flushed by 17 or 21 samples, and one that isn't known by 32.
+test "an echo in the next window is kept or else reported, though no probe hears it"
+    with scenarios {
+  with_filters(main, () => {
+    (block, flush_size) = each((1, 17), (5, 21), (17, 32))
+    for age in 17..=flush_size + 16 {
+      expect run_mix("a=gain=1 b='block={block} faint={age}'", to_bytes([1000]), window: 16)
+        == if age <= flush_size {
+          with_faint_echo(age)
+        } else {
+          Mixed { exit_code: 1, sound: [2000], complaint: b_is_cut_off }
+        }
+    }
+  })
+}
+
+test "the end of a branch that moves the sound earlier is checked too" with scenarios {
+  with_filters(main, () => {
+    input = to_bytes(List.filled(100, 0) + [1000])
+    expect run_mix("b='skip=100 faint=16'", input, window: 16)
+      == Mixed { sound: [1000] + List.filled(15, 0) + [200] }
+    expect run_mix("b='skip=100 faint=64'", input, window: 16)
+      == Mixed { exit_code: 1, sound: [1000], complaint: b_is_cut_off }
+  })
+}
+
+test "a branch that stops before its echo is due fails the mix" with scenarios {
+  with_filters(main, () => {
+    input = List.filled(19999, 0) + [1000]
+    expect run_mix("--delay b=0 b='faint=50 stop=20010'", to_bytes(input)) == Mixed {
+      exit_code: 1,
+      sound: input,
+      complaint: "The end of b may be cut off: its output stopped too soon to tell.",
+    }
+  })
+}
+
+test "noise makes the mix a window longer, and doesn't hide a louder echo" with scenarios {
+  with_filters(main, () => {
+    sound = [1003, 0, 0, 0, 0, 0, 0, 3, 0, 0, 0, 0, 0, 0, 3]
+    expect run_mix("b=hiss=3", to_bytes([1000]), window: 16) == Mixed { sound }
+    expect run_mix("b='hiss=3 faint=25'", to_bytes([1000]), window: 16)
+      == Mixed { exit_code: 1, sound, complaint: b_is_cut_off }
+  })
+}
+
+test "a branch that sticks at a faint level is mixed, with a warning" with scenarios {
+  with_filters(main, () => {
+    expect run_mix("b=stick=-4", to_bytes([1000]), window: 16) == Mixed {
+      sound: [996] + List.filled(17, -4),
+      complaint: "The mix ends while b is stuck at a faint, steady level.",
+    }
+  })
+}
+
 test "clipping is reported" with scenarios {
   with_filters(main, () => {
     expect run_mix("a=gain=1 b=gain=1", to_bytes([20000, 5, -20000]))

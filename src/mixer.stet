@@ -8,6 +8,7 @@ import ./pipes { Pipes }
 import ./plans { Plan }
 import ./probes { Measurement }
 import ./samples { Decoder, Format, Sample }
+import ./tails { Ending, Tail }
 
 const chunk_bytes = 65536
 
@@ -16,13 +17,16 @@ pub type InputError = unreadable(Text) | half_sample
 pub data Outcome {
   clipped: Int,
   slips: List<(Text, Int)>,  // the branches that gained or lost samples, and how many they gained
+  endings: List<(Text, Ending)>,  // for every branch
 }
 
 type Mixer {
   format: Format,
   overall_delay: Int,
   flush_size: Int,
+  measured: List<Measurement>,
   pipes: Pipes,
+  tails: List<Tail>,
   aligner: Aligner,
   input: Decoder,
   input_size: Int = 0,
@@ -38,7 +42,9 @@ pub fn run(all: [Branch], measured: [Measurement], plan: Plan, setup: Setup) -> 
     format: setup.format,
     overall_delay: plan.overall,
     flush_size: flush_sizes.max() else panic("there's a branch"),
+    measured,
     pipes: Pipes.start(all, setup, :shown, forever),
+    tails: all.map(_ => Tail()),
     aligner: Aligner(plan),
     input: Decoder(setup.format),
   }
@@ -52,12 +58,13 @@ pub fn run(all: [Branch], measured: [Measurement], plan: Plan, setup: Setup) -> 
   mixer.write(last_parts)
   if mixer.input.is_mid_sample() { fail InputError.half_sample }
 
-  var slips = List<(Text, Int)>()
+  var slips = List<(Text, Int)>(), endings = List<(Text, Ending)>()
   for index, branch in measured {
     if branch.slip(mixer.pipes.surplus(index)) is some(gained) { slips.push((branch.name, gained)) }
+    endings.push((branch.name, mixer.tails[index].ending(setup.format, branch.noise, setup.window)))
   }
 
-  Outcome { clipped: mixer.clipped, slips }
+  Outcome { clipped: mixer.clipped, slips, endings }
 }
 
 // The size of the mix that carries all of the input so far.
@@ -71,7 +78,10 @@ fn Mixer.step(edit self) {
     @pipes.wait()
   }
 
-  while @pipes.next() is some((branch, sound)) { @aligner.add(branch, sound) }
+  while @pipes.next() is some((branch, sound)) {
+    @aligner.add(branch, @tails[branch].receive(sound))
+  }
+
   @write(@aligner.take_ready(@due()))
 }
 
@@ -91,17 +101,23 @@ fn Mixer.handle_input(edit self, input: Stdin.read) {
       @input_size += sound.size
       @pipes.send(sound)
     }
-    // Most filters write one sample for each that they read, and would end with the last of the
-    // sound still inside them. Silence pushes it out.
-    :closed => {
-      @pipes.send(List.filled(@flush_size, i32(0)))
-      @pipes.close()
-      @has_input_ended = true
-    }
+    :closed => @end_input()
     :canceled | :timed_out => {}  // A branch had news first.
     :failed(reason) => fail InputError.unreadable("{reason}")
     :malformed => fail InputError.unreadable("the read broke")
   }
+}
+
+// Most filters write one sample for each that they read, and would end with the last of the sound
+// still inside them. Silence pushes it out, and as much again shows whether that was all.
+fn Mixer.end_input(edit self) {
+  for index, branch in @measured {
+    @tails[index].end_mix_at(@input_size + @flush_size - branch.advance())
+  }
+
+  @pipes.send(List.filled(2 * @flush_size, i32(0)))
+  @pipes.close()
+  @has_input_ended = true
 }
 
 fn Mixer.write(edit self, parts: [List<Sample>]) {

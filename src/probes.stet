@@ -4,13 +4,14 @@ import ./branches { Branch, BranchError, Setup }
 import ./clicks
 import ./needs { Need }
 import ./pipes { Pipes }
-import ./samples { Sample }
+import ./samples { Level, Sample }
 
 pub data Measurement {
   name: Text,
   shifts: List<Int>,  // how many samples later the click came out, in each probe
   need: Need,
   surpluses: List<Int> = [],  // how many more samples came out than went in, in each probe
+  noise: Level = 0,           // the loudest that it gets when it's given only silence
   stated_delay: Int? = none,
 }
 
@@ -25,6 +26,9 @@ pub fn Measurement.slip(self, surplus: Int) -> Int? {
   // Two stages of a pipeline may each drop or fill a last block.
   if beyond.abs() > 2 * (answer.needed - 1) { beyond } else { none }
 }
+
+// How many samples of its input the branch leaves out, if it moves the sound earlier.
+pub fn Measurement.advance(self) -> Int { max(-(@shifts.min() else 0), 0) }
 
 // The branches are measured side by side, but no branch runs beside another copy of itself.
 pub fn measure_all(all: [Branch], setup: Setup, probe_count: Size) -> List<Measurement> {
@@ -56,7 +60,15 @@ fn measure(branch: Branch, setup: Setup, probe_count: Size) -> Measurement {
     surpluses.push(output.size - input.size)
   }
 
-  Measurement { name: branch.name, shifts, need, surpluses }
+  noise = measure_noise(branch, setup, need)
+  Measurement { name: branch.name, shifts, need, surpluses, noise }
+}
+
+// The first half of the output is left out, since a filter may thump as it starts.
+fn measure_noise(branch: Branch, setup: Setup, need: Need) -> Level {
+  silence = List.filled(clicks.position(0) + need.silence_to_flush(setup.window), i32(0))
+  output = run_to_end(branch, setup, silence)
+  setup.format.loudest(output[output.size / 2..])
 }
 
 fn run_to_end(branch: Branch, setup: Setup, input: [Sample]) -> List<Sample> {

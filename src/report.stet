@@ -5,6 +5,7 @@ import ./mixer { Outcome }
 import ./needs { Need }
 import ./plans { Plan }
 import ./probes { Measurement }
+import ./tails { Ending }
 
 // `rate` is in samples per second. The last line has no line break.
 pub fn text(all: [Measurement], plan: Plan?, rate: Int?) -> Text {
@@ -45,11 +46,21 @@ pub fn warnings(outcome: Outcome) -> List<Text> {
     "The delay of {name} didn't hold during the mix: it {change} or more."
   })
 
+  lines += outcome.endings.filter_map(((name, ending)) => ending_warning(name, ending))
   if outcome.clipped > 0 {
     lines.push("The mix is clipped at {length(outcome.clipped, none)}.")
   }
 
   lines
+}
+
+fn ending_warning(name: Str, ending: Ending) -> Text? {
+  match ending {
+    :quiet => none
+    :stuck => "The mix ends while {name} is stuck at a faint, steady level."
+    :sounding => "The end of {name} is cut off: it was still sounding after --window."
+    :unheard => "The end of {name} may be cut off: its output stopped too soon to tell."
+  }
 }
 
 fn need_cell(need: Need) -> Text {

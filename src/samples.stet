@@ -1,9 +1,9 @@
 // Raw mono samples, as they travel through pipes.
 
 // Both formats are little-endian.
-pub table Format | width: Width {
-  s16            | 2
-  f32            | 4
+pub table Format | width: Width | full_scale: Level {
+  s16            | 2            | 32768
+  f32            | 4            | 1 << 32
 }
 
 type Width = Int where 2 <= it <= 4
@@ -16,7 +16,6 @@ pub type Sample = i32
 pub type Level = Int where 0 <= it <= max_level
 
 // An f32 sample's level counts 2^-32 of full scale, up to about a million times full scale.
-const float_full_scale = 4_294_967_296.0
 const max_level = 1 << 52
 
 fn float_of(sample: Sample) -> F32 { F32.from_bits(u32.wrap(sample)) }
@@ -38,8 +37,13 @@ pub fn Format.click(self) -> Sample {
 pub fn Format.level(self, sample: Sample) -> Level? {
   match self {
     :s16 => Int(sample).abs()
-    :f32 => (F64(float_of(sample)).abs() * float_full_scale).ceil().to_int(0, max_level)
+    :f32 => (F64(float_of(sample)).abs() * F64(@full_scale)).ceil().to_int(0, max_level)
   }
+}
+
+// A float that has no level counts as the loudest of all.
+pub fn Format.loudest(self, sound: [Sample]) -> Level {
+  sound.map(sample => @level(sample) else max_level).max() else 0
 }
 
 pub fn Format.encode(self, sound: [Sample]) -> List<u8> {

@@ -1,0 +1,44 @@
+// Checks that a branch's sound has ended where the mix does. After the silence that pushes out the
+// window, the rig sends as much again. What comes of that is the overrun, which is left out of the
+// mix, and so has to be quiet.
+import ./samples { Format, Level, Sample }
+
+pub table Ending | is_cut_off: Bool {
+  quiet          | false
+  stuck          | false  // faint and steady, as when a fixed-point filter can't round down to 0
+  sounding       | true
+  unheard        | true  // The output stopped too soon to tell.
+}
+
+// Divides one branch's output between the mix and the overrun.
+pub type Tail { mixed: Size = 0, limit: Int? = none, overrun: List<Sample> = [] }
+
+pub fn Tail.new() -> Tail { Tail {} }
+
+// Output after the first `limit` samples is overrun. Until this is called, none is.
+pub fn Tail.end_mix_at(edit self, limit: Int) { @limit = limit }
+
+// Returns the part of the branch's next output that belongs in the mix.
+pub fn Tail.receive(edit self, take sound: List<Sample>) -> List<Sample> {
+  if @limit is some(limit) {
+    @overrun.append(sound.split_off((limit - @mixed).clamp(0, sound.size)))
+  }
+
+  @mixed += sound.size
+  sound
+}
+
+// `noise` is the loudest that the branch gets when it's given only silence.
+pub fn Tail.ending(self, format: Format, noise: Level, window: Size) -> Ending {
+  if @overrun.size < window / 4 { return :unheard }
+  earlier = format.loudest(@overrun[..@overrun.size / 2])
+  later = format.loudest(@overrun[@overrun.size / 2..])
+  if is_quiet(format, max(earlier, later), noise) { return :quiet }
+  if earlier == later and later <= format.full_scale / 100 { :stuck } else { :sounding }
+}
+
+// Random noise may peak higher in one run than in another, so it gets a margin. A float takes far
+// too long to decay to 0, so it's quiet once it would be lost in rounding beside a loud sample.
+fn is_quiet(format: Format, level: Level, noise: Level) -> Bool {
+  level <= 2 * noise or level <= format.full_scale >> 24
+}

@@ -1,0 +1,53 @@
+#!/bin/sh
+# Mixes one sample through real filters that ring for a long time, or never fall silent.
+set -eu
+. "$(dirname "$0")/helpers.sh"
+
+# filter.py KIND POLE gives y[n] = x[n] + POLE * y[n-1].
+cat > filter.py <<'END'
+import random, sys
+from array import array
+kind, pole = sys.argv[1], float(sys.argv[2])
+code = "f" if kind == "float" else "h"
+y = 0
+while block := sys.stdin.buffer.read1(65536):
+    output = array(code)
+    for x in array(code, block):
+        y = x + pole * y
+        if kind == "fixed":
+            y = round(y)
+        noise = random.gauss(0, 3) if kind == "noisy" else 0
+        output.append(y if kind == "float" else round(y + noise))
+    sys.stdout.buffer.write(output.tobytes())
+    sys.stdout.buffer.flush()
+END
+
+printf '\200\076' > s16    # 16000
+printf '\0\0\0\077' > f32  # 0.5
+
+expect_size() {
+  [ "$(wc -c < out)" = "$1" ] || { echo "expected $1 bytes, but got $(wc -c < out)"; exit 1; }
+}
+
+# This is still at 604 when the default window ends, and rounds to 0 after 103,730 samples.
+expect_exit 1 "$PROGRAM" mix a=cat b='python3 filter.py exact 0.9999' < s16
+expect_line err '^The end of b is cut off: it was still sounding after --window.$'
+expect_exit 0 "$PROGRAM" mix --window 110000 a=cat b='python3 filter.py exact 0.9999' < s16
+expect_size $((2 * 103730))
+
+# Neither of these has reached 0 when the window ends, but the second is far too faint to matter.
+expect_exit 1 "$PROGRAM" mix --format f32 a=cat b='python3 filter.py float 0.9999' < f32
+expect_line err '^The end of b is cut off: '
+expect_exit 0 "$PROGRAM" mix --format f32 a=cat b='python3 filter.py float 0.999' < f32
+
+expect_exit 0 "$PROGRAM" mix a=cat b='python3 filter.py noisy 0.5' < s16
+expect_exit 1 "$PROGRAM" mix --delay b=0 a=cat b='python3 filter.py noisy 0.9999' < s16
+expect_line err '^The end of b is cut off: '
+
+# Rounding holds this one at 50 for ever.
+expect_exit 0 "$PROGRAM" mix a=cat b='python3 filter.py fixed 0.99' < s16
+expect_line err '^The mix ends while b is stuck at a faint, steady level.$'
+
+# A branch that holds all of its output until its input ends is checked too.
+expect_exit 1 "$PROGRAM" mix a=cat b='cat > whole; python3 filter.py exact 0.9999 < whole' < s16
+expect_line err '^The end of b is cut off: '
