@@ -47,7 +47,8 @@ with its delay, has to fit in `--window`,** which is 32,768 samples unless you r
 To check that it did, the rig sends as much silence again, and listens. If a branch is still sounding,
 the rig says that its end is cut off, and exits with 1. Run it again with a larger `--window`. A
 branch's own noise doesn't count, and nor does a sound that's lost in it. An echo that comes after
-both stretches of silence, with nothing in the second, can't be noticed.
+both stretches of silence, with nothing in the second, can't be noticed. If the probes already hear a
+branch just after the window, the report says so before the mix starts.
 
 If a branch's delay varies between probes, the report lists what each found, and nothing is mixed. To
 go ahead anyway, state the delay yourself, as in `--delay high=12`. An s16 sum that's too loud is

@@ -49,6 +49,24 @@ test "a block that's longer than the window is reported as such" with scenarios 
   })
 }
 
+test "the report says if the probes heard a branch after the window" with scenarios {
+  with_filters(main, () => {
+    expected = """
+      branch  delay  input needed  padding
+      fits        0       about 1        0
+      late        0       about 1        0
+      noisy       0       about 1        0
+
+      The probes heard late still sounding after --window.
+      Overall delay: 0 samples, set by fits.
+      With the wait for input: at least 0 samples, set by fits.
+
+      """
+    expect run_command("measure --window 100 --probes 7 fits=faint=100 late=faint=101 noisy=hiss=3")
+      == CommandResult { stdout: expected }
+  })
+}
+
 test "a branch that can't be measured is named, with the reason" with scenarios {
   with_filters(main, () => {
     expect run_command("measure a=delay=1 b=gain=0")

@@ -5,13 +5,15 @@ import ./clicks
 import ./needs { Need }
 import ./pipes { Pipes }
 import ./samples { Level, Sample }
+import ./tails
 
 pub data Measurement {
   name: Text,
   shifts: List<Int>,  // how many samples later the click came out, in each probe
   need: Need,
-  surpluses: List<Int> = [],  // how many more samples came out than went in, in each probe
-  noise: Level = 0,           // the loudest that it gets when it's given only silence
+  surpluses: List<Int> = [],      // how many more samples came out than went in, in each probe
+  noise: Level = 0,               // the loudest that it gets when it's given only silence
+  outlasts_window: Bool = false,  // whether a probe heard more than that after the window
   stated_delay: Int? = none,
 }
 
@@ -47,7 +49,7 @@ fn measure(branch: Branch, setup: Setup, probe_count: Size) -> Measurement {
   claim if succeeds { result.name == branch.name and result.stated_delay is none }
 
   need = needs.measure(branch, setup)
-  var shifts = List<Int>(), surpluses = List<Int>()
+  var shifts = List<Int>(), surpluses = List<Int>(), late_level: Level = 0
   for probe in 0..probe_count {
     sent_at = clicks.position(probe)
     input = clicks.make(setup.format, sent_at, need.silence_to_flush(setup.window))
@@ -58,10 +60,13 @@ fn measure(branch: Branch, setup: Setup, probe_count: Size) -> Measurement {
 
     shifts.push(found_at - sent_at)
     surpluses.push(output.size - input.size)
+    after_window = output[min(sent_at + 1 + setup.window, output.size)..]
+    late_level = max(late_level, setup.format.loudest(after_window))
   }
 
   noise = measure_noise(branch, setup, need)
-  Measurement { name: branch.name, shifts, need, surpluses, noise }
+  outlasts_window = not tails.is_quiet(setup.format, late_level, noise)
+  Measurement { name: branch.name, shifts, need, surpluses, noise, outlasts_window }
 }
 
 // The first half of the output is left out, since a filter may thump as it starts.

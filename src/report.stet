@@ -21,6 +21,10 @@ pub fn text(all: [Measurement], plan: Plan?, rate: Int?) -> Text {
       notes.push("The delay of {branch.name} varies between probes: {shifts} samples.")
     }
 
+    if branch.outlasts_window {
+      notes.push("The probes heard {branch.name} still sounding after --window.")
+    }
+
     if branch.stated_delay is some(stated) {
       notes.push("The delay of {branch.name} is taken as {length(stated, none)}, as --delay says.")
     }

@@ -39,6 +39,6 @@ pub fn Tail.ending(self, format: Format, noise: Level, window: Size) -> Ending {
 
 // Random noise may peak higher in one run than in another, so it gets a margin. A float takes far
 // too long to decay to 0, so it's quiet once it would be lost in rounding beside a loud sample.
-fn is_quiet(format: Format, level: Level, noise: Level) -> Bool {
+pub fn is_quiet(format: Format, level: Level, noise: Level) -> Bool {
   level <= 2 * noise or level <= format.full_scale >> 24
 }

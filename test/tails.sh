@@ -31,6 +31,7 @@ expect_size() {
 
 # This is still at 604 when the default window ends, and rounds to 0 after 103,730 samples.
 expect_exit 1 "$PROGRAM" mix a=cat b='python3 filter.py exact 0.9999' < s16
+expect_line err '^The probes heard b still sounding after --window.$'
 expect_line err '^The end of b is cut off: it was still sounding after --window.$'
 expect_exit 0 "$PROGRAM" mix --window 110000 a=cat b='python3 filter.py exact 0.9999' < s16
 expect_size $((2 * 103730))
