@@ -4,6 +4,7 @@ import system
 import tasks
 import ./aligner { Aligner, StoppedShort }
 import ./branches { Branch, BranchError, Setup }
+import ./needs { Need }
 import ./pipes { Pipes }
 import ./plans { Plan }
 import ./probes { Measurement }
@@ -37,6 +38,17 @@ type Mixer {
 // There's no timeout, since live input may pause, and a branch may think for as long as its input
 // calls for.
 pub fn run(all: [Branch], measured: [Measurement], plan: Plan, setup: Setup) -> Outcome {
+  claim before Mixer.end_input(ending) {
+    every branch in measured {
+      pushes_out_window(ending.flush_size, branch.need, setup.window)
+    }
+  }
+
+  // No branch's end goes unchecked.
+  claim if succeeds {
+    result.endings.size == measured.size and Tail.ending.calls.size == measured.size
+  }
+
   flush_sizes = measured.map(branch => branch.need.silence_to_flush(setup.window))
   var mixer = Mixer {
     format: setup.format,
@@ -65,6 +77,15 @@ pub fn run(all: [Branch], measured: [Measurement], plan: Plan, setup: Setup) -> 
   }
 
   Outcome { clipped: mixer.clipped, slips, endings }
+}
+
+// Whether this much silence gets a whole window out of a branch, wherever the input ends, and even
+// if the branch drops a last block that isn't full. A block of unknown size is given a window.
+spec fn pushes_out_window(silence: Int, need: Need, window: Int) -> Bool {
+  :found(answer) = need else return silence >= 2 * window
+  answer.needed <= 0 or every input_size: Size {
+    (input_size + silence) / answer.needed * answer.needed >= input_size + window
+  }
 }
 
 // The size of the mix that carries all of the input so far.
@@ -111,6 +132,12 @@ fn Mixer.handle_input(edit self, input: Stdin.read) {
 // Most filters write one sample for each that they read, and would end with the last of the sound
 // still inside them. Silence pushes it out, and as much again shows whether that was all.
 fn Mixer.end_input(edit self) {
+  claim before Pipes.send(_, sound) {
+    sound.size == 2 * old @flush_size and every sample in sound { sample == 0 }
+  }
+
+  claim before Pipes.close(_) { Pipes.send called }
+
   for index, branch in @measured {
     @tails[index].end_mix_at(@input_size + @flush_size - branch.advance())
   }

@@ -20,6 +20,12 @@ pub fn Tail.end_mix_at(edit self, limit: Int) { @limit = limit }
 
 // Returns the part of the branch's next output that belongs in the mix.
 pub fn Tail.receive(edit self, take sound: List<Sample>) -> List<Sample> {
+  // No sample goes unchecked: it's either mixed or kept as overrun, and only past the limit.
+  claim result == (old sound)[..result.size]
+    and @overrun == old @overrun + (old sound)[result.size..]
+  claim @mixed == old @mixed + result.size and @limit == old @limit
+  claim result.size == (old sound).size or (@limit is some(limit) and @mixed >= limit)
+
   if @limit is some(limit) {
     @overrun.append(sound.split_off((limit - @mixed).clamp(0, sound.size)))
   }
@@ -30,11 +36,23 @@ pub fn Tail.receive(edit self, take sound: List<Sample>) -> List<Sample> {
 
 // `noise` is the loudest that the branch gets when it's given only silence.
 pub fn Tail.ending(self, format: Format, noise: Level, window: Size) -> Ending {
+  // Nothing louder than twice the branch's noise is left out of an s16 mix without a word, and
+  // nothing above 1% of full scale is let off with a warning.
+  claim if format is :s16 {
+    (result is :quiet) == (@overrun.size >= window / 4 and is_within(@overrun, 2 * noise))
+  }
+
+  claim if format is :s16 and result is :stuck { is_within(@overrun, 327) }
+
   if @overrun.size < window / 4 { return :unheard }
   earlier = format.loudest(@overrun[..@overrun.size / 2])
   later = format.loudest(@overrun[@overrun.size / 2..])
   if is_quiet(format, max(earlier, later), noise) { return :quiet }
   if earlier == later and later <= format.full_scale / 100 { :stuck } else { :sounding }
+}
+
+spec fn is_within(sound: [Sample], level: Int) -> Bool {
+  every sample in sound { -level <= sample <= level }
 }
 
 // Random noise may peak higher in one run than in another, so it gets a margin. A float takes far
