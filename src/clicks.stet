@@ -13,6 +13,8 @@ const position_step = 7919
 pub fn position(probe: Int) -> Int { first_position + probe * position_step }
 
 pub fn make(format: Format, at: Size, silence_after: Size) -> List<Sample> {
+  claim result.size == at + 1 + silence_after and is_only_sound(result, at)
+
   var sound = List.filled(at + 1 + silence_after, i32(0))
   sound[at] = format.click()
   sound
@@ -27,8 +29,18 @@ pub table Unclear | message: Str {
 // Returns where the click is in a branch's output. The last `quiet_size` samples have to be quiet,
 // or the peak might be noise, or the first ripple of a response that was still building up.
 pub fn find(format: Format, output: [Sample], quiet_size: Size) -> Int {
+  claim if format is :s16 {
+    every at in 0..output.size - quiet_size {
+      if is_only_sound(output, at) { succeeds and result == at }
+    }
+  }
+
   levels = output.map(sample => format.level(sample) else fail Unclear.blown_up)
   find_peak(levels, quiet_size)
+}
+
+pub spec fn is_only_sound(sound: [Sample], at: Int) -> Bool {
+  every i, sample in sound { (sample != 0) == (i == at) }
 }
 
 // A linear-phase filter may have a flat top, or a peak on each side of its center, and rounding

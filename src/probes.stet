@@ -46,6 +46,14 @@ fn measure(branch: Branch, setup: Setup, probe_count: Size) -> Measurement {
     result.shifts.size == probe_count and clicks.find.calls.size == probe_count
   }
 
+  // Each shift is from where that probe's click was put to where it was found.
+  claim if succeeds {
+    every probe, shift in result.shifts {
+      clicks.find.calls[probe].result == clicks.position(probe) + shift
+    }
+  }
+
+  claim before clicks.make(_, at, _) { at == clicks.position(clicks.find.calls.size) }
   claim if succeeds { result.name == branch.name and result.stated_delay is none }
 
   need = needs.measure(branch, setup)

@@ -47,6 +47,11 @@ pub fn Format.loudest(self, sound: [Sample]) -> Level {
 }
 
 pub fn Format.encode(self, sound: [Sample]) -> List<u8> {
+  claim result.size == sound.size * @width
+  claim if self is :s16 {
+    every k, sample in sound { sample == s16_at(result, k) }
+  }
+
   var bytes = List<u8>()
   bytes.reserve(sound.size * @width)
   match self {
@@ -55,6 +60,12 @@ pub fn Format.encode(self, sound: [Sample]) -> List<u8> {
   }
 
   bytes
+}
+
+// The value of the sample with this index, in a stream of s16 samples.
+spec fn s16_at(bytes: [u8], index: Int) -> Int {
+  unsigned = Int(bytes.get(2 * index) else 0) + 256 * Int(bytes.get(2 * index + 1) else 0)
+  if unsigned < 32768 { unsigned } else { unsigned - 65536 }
 }
 
 fn Format.sample_at(self, bytes: [u8], at: Int) -> Sample? {
@@ -70,6 +81,14 @@ pub type Decoder { format: Format, leftover: List<u8> }
 pub fn Decoder.new(format: Format) -> Decoder { Decoder { format, leftover: [] } }
 
 pub fn Decoder.decode(edit self, chunk: [u8]) -> List<Sample> {
+  // Every whole sample is given out, and the bytes after the last are kept for the next chunk.
+  spec bytes = old @leftover + chunk
+  claim @format == old @format and result.size == bytes.size / @format.width
+  claim @leftover == bytes[result.size * @format.width..]
+  claim if @format is :s16 {
+    every k, sample in result { sample == s16_at(bytes, k) }
+  }
+
   @leftover.extend(chunk)
   var sound = List<Sample>(), at = 0
   sound.reserve(@leftover.size / @format.width)
