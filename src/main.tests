@@ -27,6 +27,16 @@ test "each branch's delay and need are measured" with scenarios {
   })
 }
 
+test "the report names the first of the slowest branches, wherever it's listed" with scenarios {
+  with_filters(main, () => {
+    (a, b, c, slowest) = each((9, 2, 8, "a"), (2, 9, 8, "b"), (8, 2, 9, "c"), (2, 9, 9, "b"))
+    branches = "a=delay={a} b=delay={b} c=delay={c}"
+    line = "\nOverall delay: 9 samples, set by {slowest}.\n"
+    expect run_command("measure --window 100 {branches}").stdout.contains(line)
+    expect run_command("mix --window 100 {branches}", input: "").stderr.contains(line)
+  })
+}
+
 test "a delay that slips by one sample is reported, and gets no padding" with scenarios {
   with_filters(main, () => {
     expected = """
@@ -297,6 +307,15 @@ test "a stated delay is used, and the variation is still reported" with scenario
 
       """
     expect run_command("measure {arguments}") == CommandResult { stdout: expected }
+  })
+}
+
+test "a stated delay only counts for the branch that it names" with scenarios {
+  with_filters(main, () => {
+    mixed = run_mix("--delay a=0 a=gain=1 b=lose=5000", to_bytes([1, 2]))
+    expect mixed.exit_code == 3 and mixed.sound == []
+    expect run_mix("--delay b=2 a=gain=1 b=gain=10", to_bytes([1, 2]))
+      == Mixed { sound: [10, 20, 1, 2] }
   })
 }
 

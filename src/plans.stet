@@ -13,6 +13,8 @@ pub type Plan {
   // Padding brings every branch to the overall delay, and the slowest needs none.
   claim every i in 0..@shifts.size { @padding[i] >= 0 and @shifts[i] + @padding[i] == @overall }
   claim @shifts[@slowest] == @overall
+  // Of branches that tie, the first is responsible.
+  claim every i in 0..@slowest { @shifts[i] < @overall }
 
 // Returns none if a branch's delay varies, and the user hasn't stated one.
 pub fn make(all: [Measurement]) -> Plan? {
