@@ -99,6 +99,11 @@ fn measure(all: [Branch], options: Options) -> u8 {
 }
 
 fn mix(all: [Branch], options: Options) -> u8 {
+  // Exit code 0 means that the mix ran to its end, and no branch slipped or was cut off.
+  claim if succeeds and result == 0 {
+    any mixer.run returned outcome { is_whole(outcome) }
+  }
+
   if Terminal.is_terminal(:output) {
     return complain(bad_input, "the mix is raw samples, so send it to a file or a pipe")
   }
@@ -111,6 +116,10 @@ fn mix(all: [Branch], options: Options) -> u8 {
   for line in report.warnings(outcome) { io.print_error(line) }
   if outcome.endings.any(((_, ending)) => ending.is_cut_off) { return branch_failed }
   if outcome.slips.is_empty() { 0 } else { delay_varies }
+}
+
+spec fn is_whole(outcome: mixer.Outcome) -> Bool {
+  outcome.slips.is_empty() and every named in outcome.endings { named.1 is :quiet | :stuck }
 }
 
 fn run(action: Action) -> u8 {

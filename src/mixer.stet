@@ -44,6 +44,12 @@ pub fn run(all: [Branch], measured: [Measurement], plan: Plan, setup: Setup) -> 
     }
   }
 
+  // A branch that fails or stops short fails the mix, and so does a write.
+  claim if succeeds { Pipes.next never failed and io.write_stdout never failed }
+  claim if succeeds {
+    last Pipes.is_finished returned true and Aligner.finish returned _
+  }
+
   // No branch's end goes unchecked.
   claim if succeeds {
     result.endings.size == measured.size and Tail.ending.calls.size == measured.size

@@ -120,6 +120,10 @@ pub fn Pipes.pid(self, index: Int) -> Int {
 
 // Returns the next output that `wait` has read, with the index of its branch.
 pub fn Pipes.next(edit self) -> (Int, List<Sample>)? {
+  claim if succeeds {
+    every Pipes.problem_at_end returned problem { problem is none }
+  }
+
   while @children.next() is some(event) {
     match event {
       :output(index, bytes) => return (index, @pipes[index].receive(bytes, @setup.window))
@@ -135,6 +139,13 @@ pub fn Pipes.next(edit self) -> (Int, List<Sample>)? {
 }
 
 fn Pipes.problem_at_end(self, index: Int, ending: exec.RunResult) -> Problem? {
+  // This is the only way for a branch to end well.
+  claim (result is none)
+    == (ending.status is :exited(0)
+      and ending.complete
+      and @is_closing
+      and not @pipes[index].decoder.is_mid_sample())
+
   match ending.status {
     :exited(0) if not ending.complete => :left_work_behind
     :exited(0) if not @is_closing => :ended_early
