@@ -74,3 +74,25 @@ for signal in TERM KILL; do
   exec 3>&-
   eventually is_unlocked
 done
+
+# Nor does one outlive a run that fails, even if it has left the branch's session.
+holder='setsid flock lock sh -c "touch held; sleep 60"'
+expect_none_left() {
+  rm held  # This fails if the process never ran.
+  eventually is_unlocked
+}
+
+expect_exit 1 "$PROGRAM" measure --timeout 3s hangs="cat; $holder"
+expect_line err '^bands: hangs: a probe took longer than --timeout$'
+expect_none_left
+
+expect_exit 1 "$PROGRAM" measure hangs="cat; $holder" \
+  fails='until [ -e held ]; do sleep 0.1; done; exit 7'
+expect_line err '^bands: fails: it exited with code 7$'
+expect_none_left
+
+# Only the mix leaves anything in the file out, so these two pass their probes.
+expect_exit 1 "$PROGRAM" mix hangs="cat; [ ! -s out ] || $holder" \
+  fails='cat; [ ! -s out ] || { until [ -e held ]; do sleep 0.1; done; exit 7; }' < in
+expect_line err '^bands: fails: it exited with code 7$'
+expect_none_left
