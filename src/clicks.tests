@@ -21,6 +21,15 @@ test "rounding doesn't choose between two equal peaks" {
   expect find_in([0, 8000, 0, -8001]) == 2 and find_in([0, 8001, 0, -8000]) == 2
 }
 
+test "a second peak that's over a thousandth lower doesn't move the click" {
+  expect find_in([0, 8000, 0, 7992]) == 2 and find_in([0, 8000, 0, 7991]) == 1
+}
+
+test "the end may be a quarter of the peak, and no more" {
+  expect find(:s16, [400, 0, 100], 1) == 0
+  expect find(:s16, [400, 0, 101], 1) fails Unclear.unsettled
+}
+
 test "a center between two samples is rounded down" { expect find_in([0, 0, 500, 500]) == 2 }
 
 test "no delay is made up for silence, hum or a response that's still rising" {
@@ -36,5 +45,6 @@ test "the probes' clicks fall on different places in the usual blocks" {
   expect Set.of([0, 1, 2, 3, 4].map(probe => position(probe) % block)).size == 5
 }
 
+expect position(0) == 4096 and position(7) == 59529
 expect steady_shift([-3, -3, -3]) == -3
 expect steady_shift([7, 7, 8, 7]) is none

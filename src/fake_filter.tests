@@ -6,6 +6,8 @@
 //   prepend=N  writes N samples of silence before it reads anything
 //   skip=N     drops its first N samples
 //   lose=N     drops the sample that comes after the first N
+//   stutter=N  repeats the sample that comes after the first N
+//   thump=N    adds N to its first sample
 //   gain=N     multiplies by N
 //   echo=N     adds half of the sample from N before
 //   faint=N    adds a fifth of the sample from N before, which the probes allow late in the window
@@ -47,6 +49,8 @@ fn filter() -> u8 {
   stick = setting("stick", 0)
   skip = setting("skip", 0)
   lose = setting("lose", -1)
+  stutter = setting("stutter", -1)
+  thump = setting("thump", 0)
   stop = setting("stop", Int.max_value())
   var line = List.filled(setting("delay", 0), 0), unread = List<u8>(), written = 0
   var heard = List<Int>(), made = List<Int>(), offset = 0
@@ -61,7 +65,9 @@ fn filter() -> u8 {
         sample + earlier(heard, echo) / 2 + earlier(heard, faint) / 5 + earlier(made, ring) / 5
       if sample != 0 { offset = stick }
       noise = offset + if seen % 7 == 0 { hiss } else { 0 }
-      if seen >= skip and seen != lose { line.push(value * gain + noise) }
+      output = value * gain + noise + if seen == 0 { thump } else { 0 }
+      if seen >= skip and seen != lose { line.push(output) }
+      if seen == stutter { line.push(output) }
       heard.push(sample)
       made.push(value)
     }

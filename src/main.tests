@@ -59,6 +59,14 @@ test "a block that's longer than the window is reported as such" with scenarios 
   })
 }
 
+test "a delay may reach the last quarter of the window, but not enter it" with scenarios {
+  with_filters(main, () => {
+    expect run_command("measure --window 100 a=delay=76").stdout.contains("Overall delay: 76 ")
+    expect run_command("measure --window 100 a=delay=77")
+      == failure("a: its output hadn't died away by the end of --window")
+  })
+}
+
 test "the report says if the probes heard a branch after the window" with scenarios {
   with_filters(main, () => {
     expected = """
@@ -245,6 +253,14 @@ test "noise makes the mix a window longer, and doesn't hide a louder echo" with 
   })
 }
 
+test "an echo isn't hidden by another branch's noise, or by a thump at the start" with scenarios {
+  with_filters(main, () => {
+    branches = each("a=hiss=500 b=faint=25", "b=faint=25 a=hiss=500", "b='thump=500 faint=25'")
+    mixed = run_mix(branches, to_bytes([1000]), window: 16)
+    expect mixed.exit_code == 1 and mixed.complaint == b_is_cut_off
+  })
+}
+
 test "a branch that sticks at a faint level is mixed, with a warning" with scenarios {
   with_filters(main, () => {
     expect run_mix("b=stick=-4", to_bytes([1000]), window: 16) == Mixed {
@@ -328,7 +344,8 @@ test "a stated delay that makes no sense is refused" with scenarios {
 
 test "a branch that passes its probes and then stops short fails the mix" with scenarios {
   with_filters(main, () => {
-    mixed = run_mix("a=delay=5 b=stop=20000", to_bytes(List.filled(20001, 1)))
+    branches = each("a=delay=5 b=stop=20000", "b=stop=20000 a=delay=5")
+    mixed = run_mix(branches, to_bytes(List.filled(20001, 1)))
     expect mixed.exit_code == 1 and mixed.complaint == "bands: b: its output stopped 1 sample short"
   })
 }
@@ -338,6 +355,15 @@ test "a branch that passes its probes and then loses a sample is reported" with 
     mixed = run_mix("a=delay=5 b=lose=20000", to_bytes(List.filled(20001, 1)))
     expect mixed.exit_code == 3
     expect mixed.complaint == "The delay of b didn't hold during the mix: it lost 1 sample or more."
+  })
+}
+
+test "a branch that passes its probes and then gains a sample is reported" with scenarios {
+  with_filters(main, () => {
+    mixed = run_mix("b=stutter=20000 a=delay=5", to_bytes(List.filled(20001, 1)))
+    expect mixed.exit_code == 3
+    expect mixed.complaint
+      == "The delay of b didn't hold during the mix: it gained 1 sample or more."
   })
 }
 
@@ -368,6 +394,19 @@ test "live input comes out as soon as every branch has answered" with scenarios 
     process.close_input()
     expect process.wait_for_exit(1m) == 0
     expect from_bytes(process.stdout_bytes()) == [0, 11, 22, 33, 44, 55]
+  })
+}
+
+test "live input is still read while every branch is ahead of the mix" with scenarios {
+  with_filters(main, () => {
+    process = start_command("mix --window 600 --delay a=0 a=prepend=2")
+    expect process.wait_for_exit(1h) is none
+    process.type_bytes(to_bytes([1, 2, 3]))
+    expect becomes_true(1m, () => from_bytes(process.stdout_bytes()) == [0, 0, 1])
+    process.type_bytes(to_bytes([4]))
+    process.close_input()
+    expect process.wait_for_exit(1m) == 0
+    expect from_bytes(process.stdout_bytes()) == [0, 0, 1, 2, 3, 4]
   })
 }
 

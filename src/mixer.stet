@@ -122,6 +122,9 @@ fn Mixer.wants_input(self) -> Bool {
 }
 
 fn Mixer.handle_input(edit self, input: Stdin.read) {
+  // Input that can't be read is never taken for input that has ended.
+  claim before Mixer.end_input(_) { input is :closed }
+
   match input {
     :ok(bytes) => {
       sound = @input.decode(bytes)

@@ -68,6 +68,11 @@ pub fn Pipes.close(edit self) {
 }
 
 fn Pipes.hand_over(edit self, index: Int) {
+  // A branch's input isn't ended while some of it, such as the flush, has yet to be queued.
+  claim before Children<Int>.close(_, _) {
+    (old @pipes)[index].backlog.is_empty() or Children<Int>.send returned :queued
+  }
+
   edit backlog = @pipes[index].backlog
   if not backlog.is_empty() {
     match @children.send(index, backlog) {
