@@ -67,18 +67,36 @@ reads all its input before it answers, the others' output waits in memory.
 
 ## What's proved, and what's only tested
 Proved, for every input:
-- A click that comes back as a single sample, before the last quarter window, is found at exactly that
-  sample. Turning samples into the levels that this search reads is only tested.
-- A branch is lined up by a delay that every probe found, or that you stated. There's a plan if and
-  only if each branch has such a delay.
-- Padding brings every branch to the overall delay, which is the slowest branch's. So branches that
-  only delay the sound by those amounts line up to the exact sample.
-- The aligner, which holds the branches' output, moves, skips and repeats no sample, however that
+- **Finding a click.** An s16 click that comes back as a single sample, before the last quarter
+  window, is found at exactly that sample. For f32, turning samples into the levels that this search
+  reads is only tested.
+- **Probing.** A branch gets as many probes as you asked for. Each one's finding is kept, as the
+  distance from where its click was put to where it was found.
+- **Planning.** A branch is lined up by a delay that every probe found, or that you stated for it.
+  There's a plan if and only if each branch has such a delay.
+- **Padding** brings every branch to the overall delay, which is that of the first of the slowest
+  branches. So branches that only delay the sound by those amounts line up to the exact sample.
+- **The aligner,** which holds the branches' output, moves, skips and repeats no sample, however that
   output arrives. At the end it drops only silence, and it refuses a branch that has stopped short.
-- An s16 sum is exact if it fits, and is otherwise held at full scale.
+- **Samples.** s16 samples are read and written exactly, wherever a pipe's chunks end. An s16 sum is
+  exact if it fits, and is otherwise held at full scale.
+- **The end.** The first stretch of silence is long enough to push a whole window out of any branch
+  that works on blocks of its "input needed", even if it drops its last block. If that's unknown or
+  over a window, the stretch is at least two windows. Twice that much is queued for the branches.
+- **After the end.** Output that's kept from the aligner is kept for the last check. For s16, that
+  check passes it without a word only if no sample is over twice the branch's noise, and with just a
+  warning only if none is over 1% of full scale. Measuring the noise, choosing the sample at which the
+  mix ends, and the check for f32 are only tested.
+- **Success.** A mix succeeds only if no write failed, no branch was seen to end badly or stop short,
+  and no check found a slip or a cut-off end. Input that can't be read isn't taken for its end.
 
 Only tested, with simulated filters and with real processes:
-- All that joins those parts to the pipes: reading and writing samples, sending enough silence to push
-  out the end, never deadlocking, noticing a failed branch, and leaving no process behind.
-- The delay of a filter that spreads a click out, the input needed, the wait for input, f32 sums,
-  noticing lost samples during the mix, and the report's words.
+- All that joins those parts to each other and to the pipes: that each branch gets its own input,
+  measurements and output, that the rig never deadlocks, that it sees a branch end, that a failure
+  becomes the right exit code, and that no process is left behind.
+- The delay of a filter that spreads a click out, the input needed, the wait for input, f32 samples
+  and sums, noticing gained or lost samples during the mix, and the report's words, including the
+  branch that it names.
+
+Checked on every mix, since no proof can know what a branch will do: that it ends well, doesn't stop
+short, and has fallen quiet after `--window`.
