@@ -16,6 +16,7 @@
 //   stick=N    adds N to every sample from its first sound on
 //   stop=N     ends once it has written N samples, with the exit code in code=N
 //   hang=1     never ends
+//   tick=N     stops reading after stop=N, and writes a sample of silence every N ms for ever
 import io
 import tasks
 import server/scenarios
@@ -77,6 +78,10 @@ fn filter() -> u8 {
     written += count
     line.remove_range(0, count)
     unread.remove_range(0, whole)
+  }
+
+  while setting("tick", 0) > 0 and tasks.sleep(Duration.from_ms(setting("tick", 0))) is :woke {
+    io.write_stdout(to_bytes([0]))
   }
 
   if setting("hang", 0) == 1 { _ = tasks.sleep(forever) }

@@ -97,6 +97,14 @@ test "a branch that can't be measured is named, with the reason" with scenarios 
   })
 }
 
+test "a branch that keeps writing without reading runs into the timeout" with scenarios {
+  with_filters(main, () => {
+    process = start_command("measure --timeout 1s a='stop=0 tick=50'")
+    expect process.wait_for_exit(10s) == 1
+    expect process.stderr() == "bands: a: a probe took longer than --timeout\n"
+  })
+}
+
 test "a branch that fails has its last words shown, and the others are stopped" with scenarios {
   with_filters(main, () => {
     expect run_command("measure --timeout 100h a=hang=1 b=code=3") == CommandResult {
