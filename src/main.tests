@@ -105,6 +105,18 @@ test "a branch that keeps writing without reading runs into the timeout" with sc
   })
 }
 
+// The branch gets stuck before its first answer or after it, and is silent or writes at some pace.
+test "wherever a branch gets stuck, measuring ends within a few timeouts" (
+  answered: u8,
+  tick_ms: u8,
+) with scenarios {
+  with_filters(main, () => {
+    process = start_command("measure --timeout 1s a='stop={answered % 4} tick={tick_ms} hang=1'")
+    expect process.wait_for_exit(5s) == 1
+    expect process.stderr() == "bands: a: a probe took longer than --timeout\n"
+  })
+}
+
 test "a branch that fails has its last words shown, and the others are stopped" with scenarios {
   with_filters(main, () => {
     expect run_command("measure --timeout 100h a=hang=1 b=code=3") == CommandResult {
