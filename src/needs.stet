@@ -83,8 +83,16 @@ fn Prober.answers_to(edit self, count: Int) -> Bool {
 fn Prober.start(edit self) {
   @run = Run { pipes: Pipes.start([@branch], @setup, :kept_for_failure, forever) }
   edit run = @run else panic("it has just been started")
-  while run.watch(@setup, edit @is_exact) {}
+  run.watch_until_waiting(@setup, edit @is_exact)
   @unprompted = run.received
+}
+
+// Takes all that the branch will write without more input.
+fn Run.watch_until_waiting(edit self, setup: Setup, edit is_exact: Bool) {
+  began = Clock.monotonic()
+  while @watch(setup, edit is_exact) {
+    if Clock.monotonic() - began >= setup.timeout { fail NeverAtRest {} }
+  }
 }
 
 // Returns true as soon as the branch writes a sample, or false once it's waiting for more input.
