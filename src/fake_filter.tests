@@ -4,6 +4,7 @@
 //   delay=N    has a delay line of N samples, and loses what's in it when its input ends
 //   block=N    works on N samples at a time, and drops a last block that isn't full
 //   prepend=N  writes N samples of silence before it reads anything
+//   prefill=N  starts with N samples of silence in its block, so its first answer comes early
 //   skip=N     drops its first N samples
 //   lose=N     drops the sample that comes after the first N
 //   stutter=N  repeats the sample that comes after the first N
@@ -53,7 +54,8 @@ fn filter() -> u8 {
   stutter = setting("stutter", -1)
   thump = setting("thump", 0)
   stop = setting("stop", Int.max_value())
-  var line = List.filled(setting("delay", 0), 0), unread = List<u8>(), written = 0
+  var line = List.filled(setting("delay", 0), 0), written = 0
+  var unread = to_bytes(List.filled(setting("prefill", 0), 0))
   var heard = List<Int>(), made = List<Int>(), offset = 0
   io.write_stdout(to_bytes(List.filled(setting("prepend", 0), 0)))
   while written < stop and io.read_stdin_chunk() is some(chunk) {

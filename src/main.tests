@@ -170,6 +170,13 @@ test "branches that only delay add up to the delayed input, to its last sample" 
   })
 }
 
+test "a last block that's longer than the input needed isn't taken for a slip" with scenarios {
+  with_filters(main, () => {
+    expect run_mix("a=gain=1 b='prefill=255 block=256'", to_bytes([1, 2]))
+      == Mixed { sound: List.filled(255, 0) + [2, 4] }
+  })
+}
+
 test "a branch that moves the sound earlier is lined up too" with scenarios {
   with_filters(main, () => {
     input = to_bytes([0, 0, 0, 1, 2])
