@@ -148,7 +148,10 @@ fn run_mix(arguments: Str, input: [u8], window: Int = 600, probes: Int = 2) -> M
   Mixed { exit_code, sound: from_bytes(process.stdout_bytes()), complaint }
 }
 
-data Delay { samples: u8, block: u8, is_prepended: Bool }
+// The fake filter's ways to delay a sound.
+type DelayKind = delay | prepend | prefill
+
+data Delay { samples: u8, block: u8, kind: DelayKind }
 
 test "branches that only delay add up to the delayed input, to its last sample" (
   first: Delay,
@@ -158,8 +161,7 @@ test "branches that only delay add up to the delayed input, to its last sample" 
   delays = [some(first), others.0, others.1].filter_map(delay => delay)
   var arguments = "", slowest = 0
   for index, delay in delays {
-    kind = if delay.is_prepended { "prepend" } else { "delay" }
-    arguments.add(" b{index}='{kind}={delay.samples} block={Int(delay.block) + 1}'")
+    arguments.add(" b{index}='{delay.kind.name}={delay.samples} block={Int(delay.block) + 1}'")
     slowest = max(slowest, Int(delay.samples))
   }
 
@@ -174,6 +176,18 @@ test "a last block that's longer than the input needed isn't taken for a slip" w
   with_filters(main, () => {
     expect run_mix("a=gain=1 b='prefill=255 block=256'", to_bytes([1, 2]))
       == Mixed { sound: List.filled(255, 0) + [2, 4] }
+  })
+}
+
+test "a plain delay is mixed without complaint, wherever its blocks begin and the input ends"
+    with scenarios {
+  with_filters(main, () => {
+    (block, prefill) = each((8, 0), (8, 3), (8, 7), (8, 15), (11, 10))
+    for size in 1..=block {
+      input = List.filled(size, 5)
+      expect run_mix("a='block={block} prefill={prefill}'", to_bytes(input), window: 32)
+        == Mixed { sound: List.filled(prefill, 0) + input }
+    }
   })
 }
 
