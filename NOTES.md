@@ -36,8 +36,8 @@
 - "Input needed" is "over N" if a whole window got no answer, and "unknown" if the branch stayed busy
   for all of `--timeout`. Such a branch can still be mixed, but isn't checked for gained or lost
   samples, and nor is one with a `--delay`.
-- That check is made when the mix ends, and allows for twice the input needed, less two samples, since
-  last blocks may be dropped or filled.
+- That check is made when the mix ends, and allows for two blocks, less two samples, since last blocks
+  may be dropped or filled. A block is the size of the second answer, or the input needed if that's more.
 - `--delay` also overrides a steady delay, and can't be longer than `--window`.
 - `--timeout` is only for probes. The mix waits for as long as a branch or the input takes.
 - A branch that's never quite silent, as with dither, makes the mix about a window longer.

@@ -182,7 +182,7 @@ test "a last block that's longer than the input needed isn't taken for a slip" w
 test "a plain delay is mixed without complaint, wherever its blocks begin and the input ends"
     with scenarios {
   with_filters(main, () => {
-    (block, prefill) = each((8, 0), (8, 3), (8, 7), (8, 15), (11, 10))
+    (block, prefill) = each((8, 0), (8, 3), (8, 7), (8, 15), (5, 8), (11, 10))
     for size in 1..=block {
       input = List.filled(size, 5)
       expect run_mix("a='block={block} prefill={prefill}'", to_bytes(input), window: 32)

@@ -89,8 +89,8 @@ pub fn run(all: [Branch], measured: [Measurement], plan: Plan, setup: Setup) -> 
 // if the branch drops a last block that isn't full. A block of unknown size is given a window.
 spec fn pushes_out_window(silence: Int, need: Need, window: Int) -> Bool {
   :found(answer) = need else return silence >= 2 * window
-  answer.needed <= 0 or every input_size: Size {
-    (input_size + silence) / answer.needed * answer.needed >= input_size + window
+  every size in 1..=max(answer.needed, answer.block) {
+    every input_size: Size { (input_size + silence) / size * size >= input_size + window }
   }
 }
 

@@ -15,14 +15,15 @@ pub type Need =
 
 pub data Answer {
   needed: Int,      // the fewest samples that got any output
+  block: Int,       // how many it works on at a time, as far as the rig can tell
   unprompted: Int,  // the samples that it wrote before it had any input, which aren't an answer
   is_exact: Bool,   // false if the rig had to take a quiet spell as a sign of waiting
-}
+} where needed <= block
 
 // How much silence to send after a sound, to be sure that a branch's whole response comes out. The
 // last block may be dropped if it isn't full, so that comes on top of the window.
 pub fn Need.silence_to_flush(self, window: Int) -> Int {
-  window + if self is :found(answer) { answer.needed } else { window }
+  window + if self is :found(answer) { answer.block } else { window }
 }
 
 pub fn measure(branch: Branch, setup: Setup) -> Need {
@@ -65,14 +66,42 @@ type Run { pipes: Pipes, sent: Int = 0, received: Int = 0 }
 fn Prober.search(edit self) -> Need {
   limit = @setup.window
   needed = smallest(limit, count => @answers_to(count)) else return :over_window(limit)
-  :found(Answer { needed, unprompted: @unprompted, is_exact: @is_exact })
+  block = @find_block(needed)
+  :found(Answer { needed, block, unprompted: @unprompted, is_exact: @is_exact })
 }
 
-fn Prober.answers_to(edit self, count: Int) -> Bool {
+// A branch that starts with silence in its block answers early, so its need may be far less than a
+// block. The size of its second answer shows that. If there's none, it's given a window.
+fn Prober.find_block(edit self, needed: Int) -> Int {
+  first = @output_for(needed)
+  var more = needed
+  loop {
+    second = @output_for(needed + more) - first
+    if second > 0 { return max(second, needed) }
+    if more >= @setup.window { return more }
+    more = min(2 * more, @setup.window)
+  }
+}
+
+// How many samples the branch writes in all, before it waits for more input than `count`.
+fn Prober.output_for(edit self, count: Int) -> Int {
+  @give(count)
+  edit run = @run else panic("it has just been given input")
+  run.watch_until_waiting(@setup, edit @is_exact)
+  run.received
+}
+
+// Brings the branch's input up to `count` samples in all.
+fn Prober.give(edit self, count: Int) {
   if @run is none { @start() }
   edit run = @run else panic("it has just been started")
   run.pipes.send(List.filled(count - run.sent, i32(0)))
   run.sent = count
+}
+
+fn Prober.answers_to(edit self, count: Int) -> Bool {
+  @give(count)
+  edit run = @run else panic("it has just been given input")
   if not run.watch(@setup, edit @is_exact) { return false }
 
   run.pipes.stop()

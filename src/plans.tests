@@ -1,7 +1,8 @@
 import ./needs { Answer }
 
 fn branch(shifts: [Int], needed: Int = 1, unprompted: Int = 0) -> Measurement {
-  Measurement { name: "b", shifts, need: :found(Answer { needed, unprompted, is_exact: true }) }
+  answer = Answer { needed, block: needed, unprompted, is_exact: true }
+  Measurement { name: "b", shifts, need: :found(answer) }
 }
 
 fn plan_for(all: [Measurement]) -> Plan { make(all) else panic("the delays are steady") }

@@ -26,7 +26,7 @@ pub fn Measurement.slip(self, surplus: Int) -> Int? {
   beyond = surplus - surplus.clamp(try @surpluses.min(), try @surpluses.max())
 
   // Two stages of a pipeline may each drop or fill a last block.
-  if beyond.abs() > 2 * (answer.needed - 1) { beyond } else { none }
+  if beyond.abs() > 2 * (answer.block - 1) { beyond } else { none }
 }
 
 // How many samples of its input the branch leaves out, if it moves the sound earlier.

@@ -22,6 +22,15 @@ cmp out expected
 cat in | expect_exit 0 "$PROGRAM" mix "$late" "$blocks" all_at_once='cat > whole; cat whole'
 cmp out expected
 
+# This one answers its first sample, though it works on 256 at a time and drops the last of them.
+cat > blocks.py <<'END'
+import os, sys
+while len(block := sys.stdin.buffer.read(512)) == 512:
+    os.write(1, block)
+END
+head -c 500 in | expect_exit 0 "$PROGRAM" mix a='(head -c 510 /dev/zero; cat) | python3 blocks.py'
+(head -c 510 /dev/zero; head -c 500 in) | cmp - out
+
 # A branch passes its probes, and crashes in the mix.
 expect_exit 1 "$PROGRAM" mix plain=cat \
   fragile='head -c 1000000; ! read -r _ || exit 7' < in
