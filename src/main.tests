@@ -302,6 +302,13 @@ test "an echo isn't hidden by another branch's noise, or by a thump at the start
   })
 }
 
+test "an echo isn't hidden by a thump that comes out late" with scenarios {
+  with_filters(main, () => {
+    mixed = run_mix("b='delay=20000 thump=500 faint=15000'", to_bytes([1000]), window: 32768)
+    expect mixed.exit_code == 1 and mixed.complaint == b_is_cut_off
+  })
+}
+
 test "a branch that sticks at a faint level is mixed, with a warning" with scenarios {
   with_filters(main, () => {
     expect run_mix("b=stick=-4", to_bytes([1000]), window: 16) == Mixed {

@@ -52,3 +52,14 @@ expect_line err '^The mix ends while b is stuck at a faint, steady level.$'
 # A branch that holds all of its output until its input ends is checked too.
 expect_exit 1 "$PROGRAM" mix a=cat b='cat > whole; python3 filter.py exact 0.9999 < whole' < s16
 expect_line err '^The end of b is cut off: '
+
+# This one scales its output by its input's peak, so a run of silence gives 0/0, which isn't noise.
+cat > scaled.py <<'END'
+import math, sys
+from array import array
+sound = array("f", sys.stdin.buffer.read())
+peak = max(map(abs, sound), default=0)
+sys.stdout.buffer.write(array("f", (x / peak if peak else math.nan for x in sound)).tobytes())
+END
+expect_exit 1 "$PROGRAM" mix --format f32 b='python3 filter.py float 0.9999 | python3 scaled.py' < f32
+expect_line err '^The end of b is cut off: '
