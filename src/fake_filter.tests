@@ -8,7 +8,7 @@
 //   skip=N     drops its first N samples
 //   lose=N     drops the sample that comes after the first N
 //   stutter=N  repeats the sample that comes after the first N
-//   thump=N    adds N to its first sample
+//   thump=N    adds N to its first sample, or to the one that comes after the first at=N
 //   gain=N     multiplies by N
 //   echo=N     adds half of the sample from N before
 //   faint=N    adds a fifth of the sample from N before, which the probes allow late in the window
@@ -53,6 +53,7 @@ fn filter() -> u8 {
   lose = setting("lose", -1)
   stutter = setting("stutter", -1)
   thump = setting("thump", 0)
+  thump_at = setting("at", 0)
   stop = setting("stop", Int.max_value())
   var line = List.filled(setting("delay", 0), 0), written = 0
   var unread = to_bytes(List.filled(setting("prefill", 0), 0))
@@ -68,7 +69,7 @@ fn filter() -> u8 {
         sample + earlier(heard, echo) / 2 + earlier(heard, faint) / 5 + earlier(made, ring) / 5
       if sample != 0 { offset = stick }
       noise = offset + if seen % 7 == 0 { hiss } else { 0 }
-      output = value * gain + noise + if seen == 0 { thump } else { 0 }
+      output = value * gain + noise + if seen == thump_at { thump } else { 0 }
       if seen >= skip and seen != lose { line.push(output) }
       if seen == stutter { line.push(output) }
       heard.push(sample)

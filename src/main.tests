@@ -309,6 +309,16 @@ test "an echo isn't hidden by a thump that comes out late" with scenarios {
   })
 }
 
+test "nothing that a branch does in its first window counts as its noise" with scenarios {
+  with_filters(main, () => {
+    window = each(100, 5000, 20000)
+    at = window * each(0..=4) / 4
+    branch = "b='thump=500 at={at} faint={window + 50}'"
+    mixed = run_mix(branch, to_bytes([1000]), window)
+    expect mixed.exit_code == 1 and mixed.complaint == b_is_cut_off
+  })
+}
+
 test "a branch that sticks at a faint level is mixed, with a warning" with scenarios {
   with_filters(main, () => {
     expect run_mix("b=stick=-4", to_bytes([1000]), window: 16) == Mixed {

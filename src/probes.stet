@@ -4,7 +4,7 @@ import ./branches { Branch, BranchError, Setup }
 import ./clicks
 import ./needs { Need }
 import ./pipes { Pipes }
-import ./samples { Level, Sample }
+import ./samples { Format, Level, Sample }
 import ./tails
 
 pub data Measurement {
@@ -81,7 +81,14 @@ fn measure(branch: Branch, setup: Setup, probe_count: Size) -> Measurement {
 fn measure_noise(branch: Branch, setup: Setup, need: Need) -> Level {
   silence = List.filled(clicks.position(0) + need.silence_to_flush(setup.window), i32(0))
   output = run_to_end(branch, setup, silence)
-  setup.format.loudest(output[output.size / 2..])
+  noise_in(setup.format, output[output.size / 2..])
+}
+
+fn noise_in(format: Format, sound: [Sample]) -> Level {
+  // Noise excuses a sound at the end of the mix, so it's only ever a level that was really heard.
+  claim result == 0 or any sample in sound { format.level(sample) == result }
+
+  format.loudest(sound)
 }
 
 fn run_to_end(branch: Branch, setup: Setup, input: [Sample]) -> List<Sample> {
