@@ -42,7 +42,8 @@
 - `--timeout` is only for probes. The mix waits for as long as a branch or the input takes.
 - A branch that's never quite silent, as with dither, makes the mix about a window longer.
 - After the window, a branch counts as quiet up to twice its own noise, which is the loudest that it
-  gets in the second half of a run of silence. An f32 branch is also quiet up to 2^-24 of full scale.
+  gets in the second half of over two windows of silence. Output that isn't finite is never noise. An
+  f32 branch is also quiet up to 2^-24 of full scale.
 - A branch that stays above that, at one steady level of at most 1% of full scale, gets a warning, and
   the mix succeeds. Fixed-point filters stick like that, and no window would be long enough.
 - The mix fails if a branch gives less than a quarter window of output to check its end by.

@@ -77,10 +77,11 @@ fn measure(branch: Branch, setup: Setup, probe_count: Size) -> Measurement {
   Measurement { name: branch.name, shifts, need, surpluses, noise, outlasts_window }
 }
 
-// The first half of the output is left out, since a filter may thump as it starts.
+// The first half of the output is left out, since a filter may thump as it starts. That half is
+// longer than the window, which is how long the thump may take to come out and die away.
 fn measure_noise(branch: Branch, setup: Setup, need: Need) -> Level {
-  silence = List.filled(clicks.position(0) + need.silence_to_flush(setup.window), i32(0))
-  output = run_to_end(branch, setup, silence)
+  half = clicks.position(0) + need.silence_to_flush(setup.window)
+  output = run_to_end(branch, setup, List.filled(2 * half, i32(0)))
   noise_in(setup.format, output[output.size / 2..])
 }
 
@@ -88,7 +89,7 @@ fn noise_in(format: Format, sound: [Sample]) -> Level {
   // Noise excuses a sound at the end of the mix, so it's only ever a level that was really heard.
   claim result == 0 or any sample in sound { format.level(sample) == result }
 
-  format.loudest(sound)
+  sound.map(sample => format.level(sample) else 0).max() else 0
 }
 
 fn run_to_end(branch: Branch, setup: Setup, input: [Sample]) -> List<Sample> {
