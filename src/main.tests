@@ -199,6 +199,20 @@ test "a branch that moves the sound earlier is lined up too" with scenarios {
   })
 }
 
+test "a measured delay that's longer than the window is mixed to its end" with scenarios {
+  with_filters(main, () => {
+    expect run_mix("a=gain=1 b='prepend=400 delay=400'", to_bytes([1, 2]))
+      == Mixed { sound: List.filled(800, 0) + [2, 4] }
+  })
+}
+
+test "a stated delay is mixed to its end, though the probes took a thump for the click"
+    with scenarios {
+  with_filters(main, () => {
+    expect run_mix("--delay b=0 b=thump=30000", to_bytes([1, 2])) == Mixed { sound: [30001, 2] }
+  })
+}
+
 test "a branch's ringing goes on past the end of the input" with scenarios {
   with_filters(main, () => {
     expect run_mix("a='delay=2 block=50' b=echo=4", to_bytes([10, 20]))
