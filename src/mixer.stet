@@ -25,7 +25,7 @@ type Mixer {
   format: Format,
   overall_delay: Int,
   flush_size: Int,
-  measured: List<Measurement>,
+  reaches: List<Int>,  // how far past the input's end each branch's output goes into the mix
   pipes: Pipes,
   tails: List<Tail>,
   aligner: Aligner,
@@ -38,9 +38,18 @@ type Mixer {
 // There's no timeout, since live input may pause, and a branch may think for as long as its input
 // calls for.
 pub fn run(all: [Branch], measured: [Measurement], plan: Plan, setup: Setup) -> Outcome {
+  require plan.shifts.size == measured.size
   claim before Mixer.end_input(ending) {
     every branch in measured {
       pushes_out_window(ending.flush_size, branch.need, setup.window)
+    }
+  }
+
+  // The rig never ends a branch's part before the input's last sample is due out of it, or before
+  // the window is over. The window ends earlier for a branch that moves the sound earlier.
+  claim before Mixer.end_input(ending) {
+    ending.reaches.size == plan.shifts.size and every i, shift in plan.shifts {
+      ending.reaches[i] >= shift and ending.reaches[i] >= setup.window + min(shift, 0)
     }
   }
 
@@ -56,11 +65,12 @@ pub fn run(all: [Branch], measured: [Measurement], plan: Plan, setup: Setup) -> 
   }
 
   flush_sizes = measured.map(branch => branch.need.silence_to_flush(setup.window))
+  flush_size = flush_sizes.max() else panic("there's a branch")
   var mixer = Mixer {
     format: setup.format,
     overall_delay: plan.overall,
-    flush_size: flush_sizes.max() else panic("there's a branch"),
-    measured,
+    flush_size,
+    reaches: measured.map(branch => flush_size - branch.advance()),
     pipes: Pipes.start(all, setup, :shown, forever),
     tails: all.map(_ => Tail()),
     aligner: Aligner(plan),
@@ -146,10 +156,11 @@ fn Mixer.end_input(edit self) {
   }
 
   claim before Pipes.close(_) { Pipes.send called }
-
-  for index, branch in @measured {
-    @tails[index].end_mix_at(@input_size + @flush_size - branch.advance())
+  claim before Tail.end_mix_at(_, limit) {
+    limit == old @input_size + (old @reaches)[Tail.end_mix_at.calls.size]
   }
+
+  for index, reach in @reaches { @tails[index].end_mix_at(@input_size + reach) }
 
   @pipes.send(List.filled(2 * @flush_size, i32(0)))
   @pipes.close()
