@@ -40,6 +40,7 @@
   may be dropped or filled. A block is the size of the second answer, or the input needed if that's more.
 - `--delay` also overrides a steady delay, and can't be longer than `--window`.
 - `--timeout` is only for probes. The mix waits for as long as a branch or the input takes.
+- If the overall delay is longer than `--window`, the silence at the end is made longer to match.
 - A branch that's never quite silent, as with dither, makes the mix about a window longer.
 - After the window, a branch counts as quiet up to twice its own noise, which is the loudest that it
   gets in the second half of over two windows of silence. Output that isn't finite is never noise. An

@@ -64,13 +64,14 @@ pub fn run(all: [Branch], measured: [Measurement], plan: Plan, setup: Setup) -> 
     result.endings.size == measured.size and Tail.ending.calls.size == measured.size
   }
 
-  flush_sizes = measured.map(branch => branch.need.silence_to_flush(setup.window))
+  span = max(setup.window, plan.overall)
+  flush_sizes = measured.map(branch => branch.need.silence_to_flush(span))
   flush_size = flush_sizes.max() else panic("there's a branch")
   var mixer = Mixer {
     format: setup.format,
     overall_delay: plan.overall,
     flush_size,
-    reaches: measured.map(branch => flush_size - branch.advance()),
+    reaches: List.filled_by(measured.size, i => flush_size - measured[i].advance(plan.shifts[i])),
     pipes: Pipes.start(all, setup, :shown, forever),
     tails: all.map(_ => Tail()),
     aligner: Aligner(plan),

@@ -18,7 +18,7 @@ pub data Answer {
   block: Int,       // how many it works on at a time, as far as the rig can tell
   unprompted: Int,  // the samples that it wrote before it had any input, which aren't an answer
   is_exact: Bool,   // false if the rig had to take a quiet spell as a sign of waiting
-} where needed <= block
+} where 1 <= needed <= block
 
 // How much silence to send after a sound, to be sure that a branch's whole response comes out. The
 // last block may be dropped if it isn't full, so that comes on top of the window.

@@ -29,8 +29,13 @@ pub fn Measurement.slip(self, surplus: Int) -> Int? {
   if beyond.abs() > 2 * (answer.block - 1) { beyond } else { none }
 }
 
-// How many samples of its input the branch leaves out, if it moves the sound earlier.
-pub fn Measurement.advance(self) -> Int { max(-(@shifts.min() else 0), 0) }
+// How many samples of its input the branch leaves out, if it moves the sound earlier. The probes
+// and the plan, which has `shift` for it, both have to say so.
+pub fn Measurement.advance(self, shift: Int) -> Int {
+  claim 0 <= result <= max(-shift, 0)
+
+  -min(max(@shifts.min() else 0, shift), 0)
+}
 
 // The branches are measured side by side, but no branch runs beside another copy of itself.
 pub fn measure_all(all: [Branch], setup: Setup, probe_count: Size) -> List<Measurement> {
