@@ -3,10 +3,11 @@
 //
 //   delay=N    has a delay line of N samples, and loses what's in it when its input ends
 //   block=N    works on N samples at a time, and drops a last block that isn't full
+//   buffer=N   holds its output back until it has N samples, or its input ends
 //   prepend=N  writes N samples of silence before it reads anything
 //   prefill=N  starts with N samples of silence in its block, so its first answer comes early
 //   skip=N     drops its first N samples
-//   lose=N     drops the sample that comes after the first N
+//   lose=N     drops the sample that comes after the first N, or count=N of them
 //   stutter=N  repeats the sample that comes after the first N
 //   thump=N    adds N to its first sample, or to the one that comes after the first at=N
 //   gain=N     multiplies by N
@@ -43,6 +44,7 @@ fn earlier(sound: [Int], age: Int) -> Int { sound.get(sound.size - age) else 0 }
 
 fn filter() -> u8 {
   block_bytes = setting("block", 1) * 2
+  buffer = setting("buffer", 0)
   gain = setting("gain", 1)
   echo = setting("echo", 0)
   faint = setting("faint", 0)
@@ -50,14 +52,15 @@ fn filter() -> u8 {
   hiss = setting("hiss", 0)
   stick = setting("stick", 0)
   skip = setting("skip", 0)
-  lose = setting("lose", -1)
+  lose = setting("lose", Int.max_value())
+  lost_count = setting("count", 1)
   stutter = setting("stutter", -1)
   thump = setting("thump", 0)
   thump_at = setting("at", 0)
   stop = setting("stop", Int.max_value())
   var line = List.filled(setting("delay", 0), 0), written = 0
   var unread = to_bytes(List.filled(setting("prefill", 0), 0))
-  var heard = List<Int>(), made = List<Int>(), offset = 0
+  var heard = List<Int>(), made = List<Int>(), held = List<Int>(), offset = 0
   io.write_stdout(to_bytes(List.filled(setting("prepend", 0), 0)))
   while written < stop and io.read_stdin_chunk() is some(chunk) {
     unread.extend(chunk)
@@ -70,19 +73,21 @@ fn filter() -> u8 {
       if sample != 0 { offset = stick }
       noise = offset + if seen % 7 == 0 { hiss } else { 0 }
       output = value * gain + noise + if seen == thump_at { thump } else { 0 }
-      if seen >= skip and seen != lose { line.push(output) }
+      if seen >= skip and not 0 <= seen - lose < lost_count { line.push(output) }
       if seen == stutter { line.push(output) }
       heard.push(sample)
       made.push(value)
     }
 
     count = min(line.size - before, stop - written)
-    io.write_stdout(to_bytes(line[..count]))
+    held.extend(line[..count])
+    if held.size >= buffer { io.write_stdout(to_bytes(replace(edit held, []))) }
     written += count
     line.remove_range(0, count)
     unread.remove_range(0, whole)
   }
 
+  if not held.is_empty() { io.write_stdout(to_bytes(held)) }
   while setting("tick", 0) > 0 and tasks.sleep(Duration.from_ms(setting("tick", 0))) is :woke {
     io.write_stdout(to_bytes([0]))
   }

@@ -439,6 +439,15 @@ test "a branch that passes its probes and then gains a sample is reported" with 
   })
 }
 
+test "a branch that buffers its output and then loses samples is reported" with scenarios {
+  with_filters(main, () => {
+    mixed = run_mix("a=gain=1 b='buffer=512 lose=20000 count=500'", to_bytes(List.filled(21000, 1)))
+    expect mixed.exit_code == 3
+    expect mixed.complaint
+      == "The delay of b didn't hold during the mix: it lost 500 samples or more."
+  })
+}
+
 test "input that ends in the middle of a sample is mixed, and then reported" with scenarios {
   with_filters(main, () => {
     expect run_mix("a=delay=1", [7, 0, 9]) == Mixed {
