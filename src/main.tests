@@ -448,6 +448,27 @@ test "a branch that buffers its output and then loses samples is reported" with 
   })
 }
 
+// The last two buffers are longer than the window, so those branches' need isn't known.
+test "however much a branch holds back, it's told from one that loses samples" with scenarios {
+  with_filters(main, () => {
+    branch = "b='buffer={each(1, 2, 600, 601, 1_000_000)} lose=20000"
+    input = List.filled(21000, 1)
+    expect run_mix("{branch} count=0'", to_bytes(input)) == Mixed { sound: input }
+    for count in [2, 300] {
+      mixed = run_mix("{branch} count={count}'", to_bytes(input))
+      expect mixed.exit_code == 3 and mixed.complaint.contains("it lost {count} samples")
+    }
+  })
+}
+
+// Every probe of this branch drops just as much of its last block, since they're 7,919 apart.
+test "a block as long as the step between probes isn't taken for a slip" with scenarios {
+  with_filters(main, () => {
+    expect run_mix("b=block=7919", to_bytes([1, 2]), window: each(11743, 12000))
+      == Mixed { sound: [1, 2] }
+  })
+}
+
 test "input that ends in the middle of a sample is mixed, and then reported" with scenarios {
   with_filters(main, () => {
     expect run_mix("a=delay=1", [7, 0, 9]) == Mixed {
