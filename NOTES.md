@@ -34,10 +34,14 @@
 - Of branches that tie for the slowest, the first is named.
 - What a branch writes before it has any input doesn't count as an answer.
 - "Input needed" is "over N" if a whole window got no answer, and "unknown" if the branch stayed busy
-  for all of `--timeout`. Such a branch can still be mixed, but isn't checked for gained or lost
-  samples, and nor is one with a `--delay`.
-- That check is made when the mix ends, and allows for two blocks, less two samples, since last blocks
-  may be dropped or filled. A block is the size of the second answer, or the input needed if that's more.
+  for all of `--timeout`. Such a branch can still be mixed.
+- When the mix ends, each branch without a `--delay` is checked for gained or lost samples, by
+  comparing its count with the probes'. A block is the size of its second answer, or the input needed
+  if that's more.
+  - With a block of one sample, any difference counts.
+  - A branch that only holds its output back is allowed one sample, since resamplers round.
+  - One that drops or fills its last block is allowed two blocks, less two samples, and isn't checked
+    if its input needed isn't known.
 - `--delay` also overrides a steady delay, and can't be longer than `--window`.
 - `--timeout` is only for probes. The mix waits for as long as a branch or the input takes.
 - If the overall delay is longer than `--window`, the silence at the end is made longer to match.

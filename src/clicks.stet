@@ -12,6 +12,9 @@ const position_step = 7919
 // Where the click is in a probe, counting both from 0.
 pub fn position(probe: Int) -> Int { first_position + probe * position_step }
 
+// The first of those positions that's at least `distance` after the first probe's.
+pub fn position_after(distance: Int) -> Int { position(distance.ceil_div(position_step)) }
+
 pub fn make(format: Format, at: Size, silence_after: Size) -> List<Sample> {
   claim result.size == at + 1 + silence_after and is_only_sound(result, at)
 

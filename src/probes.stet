@@ -12,6 +12,7 @@ pub data Measurement {
   shifts: List<Int>,  // how many samples later the click came out, in each probe
   need: Need,
   surpluses: List<Int> = [],      // how many more samples came out than went in, in each probe
+  keeps_count: Bool = false,      // whether that was the same however long the input was
   noise: Level = 0,               // the loudest that it gets when it's given only silence
   outlasts_window: Bool = false,  // whether a probe heard more than that after the window
   stated_delay: Int? = none,
@@ -22,11 +23,19 @@ pub data Measurement {
 // has stated the branch's delay has already accepted that it isn't exact.
 pub fn Measurement.slip(self, surplus: Int) -> Int? {
   if @stated_delay is not none { return none }
-  :found(answer) = @need else return none
   beyond = surplus - surplus.clamp(try @surpluses.min(), try @surpluses.max())
+  if beyond.abs() > (try @allowance()) { beyond } else { none }
+}
 
-  // Two stages of a pipeline may each drop or fill a last block.
-  if beyond.abs() > 2 * (answer.block - 1) { beyond } else { none }
+// Two stages of a pipeline may each drop or fill a last block. A branch that keeps count only holds
+// its output back, though a resampler that seems to may still round its count the other way.
+fn Measurement.allowance(self) -> Int? {
+  match @need {
+    :found(answer) if answer.block == 1 => 0
+    _ if @keeps_count => 1
+    :found(answer) => 2 * (answer.block - 1)
+    else => none
+  }
 }
 
 // How many samples of its input the branch leaves out, if it moves the sound earlier. The probes
@@ -77,17 +86,21 @@ fn measure(branch: Branch, setup: Setup, probe_count: Size) -> Measurement {
     late_level = max(late_level, setup.format.loudest(after_window))
   }
 
-  noise = measure_noise(branch, setup, need)
+  (noise, silent_surplus) = listen_to_silence(branch, setup, need)
+  keeps_count = surpluses.all(surplus => surplus == silent_surplus)
   outlasts_window = not tails.is_quiet(setup.format, late_level, noise)
-  Measurement { name: branch.name, shifts, need, surpluses, noise, outlasts_window }
+  Measurement { name: branch.name, shifts, need, surpluses, keeps_count, noise, outlasts_window }
 }
 
-// The first half of the output is left out, since a filter may thump as it starts. That half is
-// longer than the window, which is how long the thump may take to come out and die away.
-fn measure_noise(branch: Branch, setup: Setup, need: Need) -> Level {
-  half = clicks.position(0) + need.silence_to_flush(setup.window)
-  output = run_to_end(branch, setup, List.filled(2 * half, i32(0)))
-  noise_in(setup.format, output[output.size / 2..])
+// Returns the branch's noise, and its surplus. The run is one sample shorter than some probe would
+// be, so a branch that drops or fills a block of any size can't have the same surplus in all runs.
+fn listen_to_silence(branch: Branch, setup: Setup, need: Need) -> (Level, Int) {
+  flush_size = need.silence_to_flush(setup.window)
+  silence = List.filled(clicks.position_after(flush_size) + flush_size, i32(0))
+  output = run_to_end(branch, setup, silence)
+
+  // A filter may thump as it starts, and that has a window in which to come out and die away.
+  (noise_in(setup.format, output[output.size / 2..]), output.size - silence.size)
 }
 
 fn noise_in(format: Format, sound: [Sample]) -> Level {
