@@ -20,7 +20,7 @@ test "each branch's delay and need are measured" with scenarios {
       d           0       about 1       96
 
       Overall delay: 96 samples (6.00 ms), set by a.
-      With the wait for input: at least 440 samples (27.50 ms), set by b.
+      With the wait for input: about 440 samples (27.50 ms), set by b.
 
       """
     expect result == CommandResult { stdout: expected }
@@ -53,9 +53,16 @@ test "a delay that slips by one sample is reported, and gets no padding" with sc
   })
 }
 
-test "a block that's longer than the window is reported as such" with scenarios {
+test "without /proc, a need is never given as a fact, within the window or over it" with scenarios {
   with_filters(main, () => {
-    expect run_command("measure --window 100 a=block=101").stdout.contains("  0      over 100")
+    block = each(1, 2, 99, 100, 101, 150)
+    need = if block <= 100 { "about {block}" } else { "maybe over 100" }
+    report = run_command("measure --window 100 a=block={block}").stdout
+    expect report.contains("  {need}  ")
+
+    // The wait can't be less than the overall delay, so only a longer one is a guess.
+    wait = if block == 1 { "at least 0" } else { "about {min(block - 1, 100)}" }
+    expect report.contains("With the wait for input: {wait} sample")
   })
 }
 

@@ -62,7 +62,7 @@ expect_line out '^restless +0 +unknown( |$)'
 
 # This one needs a single sample, but it starts with a sleep that /proc can't tell from waiting.
 expect_exit 0 "$PROGRAM" measure --probes 2 --window 16 --settle 10ms \
-  dozes='[ -e awake ] || { touch awake; python3 -c "import select; select.select([], [], [], 5)"; }; cat'
+  dozes='[ -e awake ] || { touch awake; python3 -c "import select; select.select([], [], [], 60)"; }; cat'
 expect_line out '^dozes +0 +maybe over 16( |$)'
 
 expect_exit 1 "$PROGRAM" measure a=true
