@@ -27,7 +27,8 @@ examples/band.py is a three-way crossover to try it on.
 - **Input needed** is the fewest samples that get any answer. That's usually the block size, but a
   filter that doesn't flush its output shows the size of its buffer. The rig gives a little at a
   time, and asks /proc whether all of the branch's processes are blocked again. Where that can't be
-  told, as with idle worker threads, it waits for a quiet spell (`--settle`) and says "about".
+  told, as with idle worker threads, it waits for a quiet spell (`--settle`) and says "about" or
+  "maybe".
 - **Overall delay** is how far the mix is shifted. The last line is what a live listener would have
   to put up with, since a branch also holds the start of each block until the block is full.
 

@@ -10,7 +10,7 @@ const poll_interval = 2ms
 pub type Need =
   | found(Answer)
   // It didn't answer to a whole window, and may be waiting for the end of input.
-  | over_window(Int)
+  | over_window(window: Int, is_exact: Bool)
   | never_at_rest  // It stayed busy for the whole timeout, so there's no telling.
 
 pub data Answer {
@@ -19,6 +19,15 @@ pub data Answer {
   unprompted: Int,  // the samples that it wrote before it had any input, which aren't an answer
   is_exact: Bool,   // false if the rig had to take a quiet spell as a sign of waiting
 } where 1 <= needed <= block
+
+// Whether the rig had to take a quiet spell as a sign of waiting. The need may then be too high.
+pub fn Need.is_guess(self) -> Bool {
+  match self {
+    :found(answer) => not answer.is_exact
+    :over_window(_, is_exact) => not is_exact
+    :never_at_rest => false
+  }
+}
 
 // How much silence to send after a sound, to be sure that a branch's whole response comes out. The
 // last block may be dropped if it isn't full, so that comes on top of the window.
@@ -65,7 +74,7 @@ type Run { pipes: Pipes, sent: Int = 0, received: Int = 0 }
 
 fn Prober.search(edit self) -> Need {
   limit = @setup.window
-  needed = smallest(limit, count => @answers_to(count)) else return :over_window(limit)
+  needed = smallest(limit, count => @answers_to(count)) else return :over_window(limit, @is_exact)
   block = @find_block(needed)
   :found(Answer { needed, block, unprompted: @unprompted, is_exact: @is_exact })
 }

@@ -57,7 +57,7 @@ pub fn Plan.live_delay(self, all: [Measurement]) -> LiveDelay {
   for branch, measured in all {
     wait = match measured.need {
       :found(answer) => answer.needed - 1 - answer.unprompted
-      :over_window(window) => window
+      :over_window(window, _) => window
       :never_at_rest => 0
     }
 

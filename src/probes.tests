@@ -8,7 +8,7 @@ test "a slip is more than the last blocks could explain" {
 }
 
 test "a branch that keeps count is allowed one sample, for rounding" {
-  need = each(Need.over_window(16), :never_at_rest)
+  need = each(Need.over_window(16, true), :never_at_rest)
   branch = Measurement { name: "b", shifts: [0, 0], need, surpluses: [4, 4], keeps_count: true }
   expect branch.slip(each(3..=5)) is none
   expect branch.slip(2) == -2 and branch.slip(6) == 2

@@ -32,9 +32,11 @@ pub fn text(all: [Measurement], plan: Plan?, rate: Int?) -> Text {
 
   if plan is some(known) {
     live = known.live_delay(all)
+    is_guess = live.samples > known.overall and all[live.branch].need.is_guess()
+    hedge = if is_guess { "about" } else { "at least" }
     notes.push("Overall delay: {length(known.overall, rate)}, set by {all[known.slowest].name}.")
     notes.push(
-      "With the wait for input: at least {length(live.samples, rate)}, "
+      "With the wait for input: {hedge} {length(live.samples, rate)}, "
         + "set by {all[live.branch].name}."
     )
   } else {
@@ -71,7 +73,8 @@ fn need_cell(need: Need) -> Text {
   match need {
     :found(answer) if answer.is_exact => "{answer.needed}"
     :found(answer) => "about {answer.needed}"
-    :over_window(window) => "over {window}"
+    :over_window(window, true) => "over {window}"
+    :over_window(window, false) => "maybe over {window}"
     :never_at_rest => "unknown"
   }
 }
