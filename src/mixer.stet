@@ -64,6 +64,16 @@ pub fn run(all: [Branch], measured: [Measurement], plan: Plan, setup: Setup) -> 
     result.endings.size == measured.size and Tail.ending.calls.size == measured.size
   }
 
+  // Nor does its count, and what each check finds is passed on.
+  claim if succeeds {
+    every i, named in result.endings { Tail.ending.calls[i].result == named.1 }
+  }
+
+  claim if succeeds { Measurement.slip.calls.size == measured.size }
+  claim if succeeds and result.slips.is_empty() {
+    every Measurement.slip returned gained { gained is none }
+  }
+
   span = max(setup.window, plan.overall)
   flush_sizes = measured.map(branch => branch.need.silence_to_flush(span))
   flush_size = flush_sizes.max() else panic("there's a branch")
