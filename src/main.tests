@@ -92,6 +92,20 @@ test "the report says if the probes heard a branch after the window" with scenar
   })
 }
 
+test "any one probe is enough to hear a branch after the window" with scenarios {
+  with_filters(main, () => {
+    at = 4096 + each(0..3) * 7919 + 101
+    report = run_command("measure --window 100 --probes 3 a='thump=500 at={at}'").stdout
+    expect report.contains("The probes heard a still sounding after --window.")
+  })
+}
+
+test "a branch may get a whole window ahead of its input" with scenarios {
+  with_filters(main, () => {
+    expect run_command("measure --window 100 a=prepend=100").stdout.contains("Overall delay: 100 ")
+  })
+}
+
 test "a branch that can't be measured is named, with the reason" with scenarios {
   with_filters(main, () => {
     expect run_command("measure a=delay=1 b=gain=0")
@@ -306,6 +320,15 @@ test "a branch that stops before its echo is due fails the mix" with scenarios {
   })
 }
 
+// The input and the flush come to 20,601 samples.
+test "a quarter window of output is enough to check a branch's end by" with scenarios {
+  with_filters(main, () => {
+    input = to_bytes(List.filled(20000, 1))
+    expect run_mix("--delay b=0 b=stop=20751", input).exit_code == 0
+    expect run_mix("--delay b=0 b=stop=20750", input).exit_code == 1
+  })
+}
+
 test "noise makes the mix a window longer, and doesn't hide a louder echo" with scenarios {
   with_filters(main, () => {
     sound = [1003, 0, 0, 0, 0, 0, 0, 3, 0, 0, 0, 0, 0, 0, 3]
@@ -353,6 +376,13 @@ test "clipping is reported" with scenarios {
   with_filters(main, () => {
     expect run_mix("a=gain=1 b=gain=1", to_bytes([20000, 5, -20000]))
       == Mixed { sound: [32767, 10, -32768], complaint: "The mix is clipped at 2 samples." }
+  })
+}
+
+test "clipping is counted over all the chunks of the input" with scenarios {
+  with_filters(main, () => {
+    expect run_mix("a=gain=1 b=gain=1", to_bytes(List.filled(70000, 20000))).complaint
+      == "The mix is clipped at 70,000 samples."
   })
 }
 
@@ -418,6 +448,14 @@ test "a stated delay that makes no sense is refused" with scenarios {
   with_filters(main, () => {
     delay = each("b=1", "a=x", "a", "a=1 --delay a=1", "a=32769", "a=-9223372036854775808")
     expect run_command("measure --delay {delay} a=gain=1").exit_code == 2
+  })
+}
+
+test "a stated delay may be a whole window either way, and no more" with scenarios {
+  with_filters(main, () => {
+    sign = each(1, -1)
+    expect run_command("measure --window 100 --delay a={sign * 100} a=gain=1").exit_code == 0
+    expect run_command("measure --window 100 --delay a={sign * 101} a=gain=1").exit_code == 2
   })
 }
 
