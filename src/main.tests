@@ -372,6 +372,13 @@ test "a branch that sticks at a faint level is mixed, with a warning" with scena
   })
 }
 
+test "the faint echo of a steady sound isn't taken for a stuck level" with scenarios {
+  with_filters(main, () => {
+    mixed = run_mix("b=faint=28", to_bytes(List.filled(30, 1000)), window: 16)
+    expect mixed.exit_code == 1 and mixed.complaint == b_is_cut_off
+  })
+}
+
 test "clipping is reported" with scenarios {
   with_filters(main, () => {
     expect run_mix("a=gain=1 b=gain=1", to_bytes([20000, 5, -20000]))
