@@ -34,6 +34,17 @@ test "a level that stays the same is only let off if it's faint" {
   expect ending_of([5, 5, 4, 4]) == :sounding and ending_of([4, 4, 5, 5]) == :sounding
 }
 
+test "a faint hum is stuck only if it never stops for a quarter of the overrun" (extra: u8) {
+  size = 32 + Int(extra)
+  hum = List.filled_by(size, at => i32([0, 9, 0, -9][at % 4]))
+  expect ending_of(hum) == :stuck
+
+  gap = size.ceil_div(4)
+  for start in 0..=size - gap {
+    expect ending_of(hum[..start] + List.filled(gap, i32(0)) + hum[start + gap..]) == :sounding
+  }
+}
+
 test "floats are quiet below 2^-24, but not once they've blown up" {
   expect ending_of_floats([5.9e-8, -1e-20, 1e-40, 0.0]) == :quiet
   expect ending_of_floats([6.0e-8, 0.0, 0.0, 0.0]) == :sounding
