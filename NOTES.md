@@ -50,7 +50,8 @@
   gets in the second half of over two windows of silence. Output that isn't finite is never noise. An
   f32 branch is also quiet up to 2^-24 of full scale.
 - A branch that stays above that, at one steady level of at most 1% of full scale, gets a warning, and
-  the mix succeeds. Fixed-point filters stick like that, and no window would be long enough.
+  the mix succeeds. Fixed-point filters stick like that, and no window would be long enough. Steady
+  means that each eighth of what the rig hears after the window has the same peak.
 - The mix fails if a branch gives less than a quarter window of output to check its end by.
 - If an end is cut off and a delay also slips, both are reported, and the exit code is 1.
 - f32 sums aren't clipped, and negative zero is written as zero.

@@ -45,10 +45,18 @@ pub fn Tail.ending(self, format: Format, noise: Level, window: Size) -> Ending {
   claim if format is :s16 and result is :stuck { is_within(@overrun, 327) }
 
   if @overrun.size < window / 4 { return :unheard }
-  earlier = format.loudest(@overrun[..@overrun.size / 2])
-  later = format.loudest(@overrun[@overrun.size / 2..])
-  if is_quiet(format, max(earlier, later), noise) { return :quiet }
-  if earlier == later and later <= format.full_scale / 100 { :stuck } else { :sounding }
+  peak = format.loudest(@overrun)
+  if is_quiet(format, peak, noise) { return :quiet }
+  is_faint = peak <= format.full_scale / 100
+  if is_faint and is_steady(format, @overrun, peak) { :stuck } else { :sounding }
+}
+
+// A stuck filter may hum, so this asks only that each eighth of the sound reaches the peak.
+fn is_steady(format: Format, sound: [Sample], peak: Level) -> Bool {
+  parts = min(8, sound.size)
+  every part in 0..parts {
+    format.loudest(sound[sound.size * part / parts..sound.size * (part + 1) / parts]) == peak
+  }
 }
 
 spec fn is_within(sound: [Sample], level: Int) -> Bool {
