@@ -7,8 +7,8 @@ type State =
   | blocked  // Only a pipe or one of the branch's own processes can wake it, or it has ended.
   | asleep   // A timer might wake it too.
 
-// A thread that has run at all has a new count of context switches.
-type Thread { id: Int, state: State, switches: Int }
+// A thread that has run at all has a new count of context switches, voluntary or forced.
+type Thread { id: Int, state: State, switches: (Int, Int) }
 
 // The threads can't all be read at the same instant, and one may wake another in between. So trust
 // a snapshot only if the next one is equal to it.
@@ -52,7 +52,7 @@ fn parse_thread(id: Int, status: Str, waits_in: Str, is_alone: Bool) -> Thread? 
   voluntary = try field(status, "voluntary_ctxt_switches:")?.to_int()
   forced = try field(status, "nonvoluntary_ctxt_switches:")?.to_int()
   state = state_of(try field(status, "State:"), waits_in, is_alone)
-  Thread { id, state, switches: voluntary + forced }
+  Thread { id, state, switches: (voluntary, forced) }
 }
 
 fn field(status: Str, label: Str) -> Str? {
