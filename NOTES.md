@@ -3,13 +3,28 @@
 ## Open questions
 - **What is a filter's delay, if it spreads a click out?** The spec doesn't say. Here it's the middle
   of the response's peak. That's exact for a plain delay and for a linear-phase filter of odd length.
-  For any other filter the delay depends on the pitch, and no one number lines all of them up.
+  For any other filter the delay depends on the pitch, and no one number lines all of them up. Two
+  equal peaks give the point between them, and half a sample is rounded down without a word. The
+  alternative is the group delay at a pitch that the user names.
 - **Does the "overall delay" include the wait for input?** The report gives it both ways, each with
   its own branch, since the two branches may differ.
 - **May a branch whose delay varies be mixed at all?** Only at a delay that the user states.
 - **What if a branch rings for longer than `--window`, or for ever?** Rule 2 can't be met by waiting,
   since the rig has to end (rule 6). So the mix is written as far as the window, and then the run
   fails and names the branch. What counts as still sounding is under "Other rules".
+- **Is rule 2 kept well enough by listening for one more window?** Three ends are still cut off with
+  exit code 0: an echo after two windows with silence before it, a tail under twice the branch's noise,
+  and, with a warning, a steady level of at most 1%. No wait can rule out the first. The other two
+  could fail the run, but then so would every dithered or stuck filter.
+- **Must a slip during the mix always be noticed?** The spec only asks about probes. The rig counts
+  samples, and so misses a slip in a branch with a `--delay`, one within the allowance under "Other
+  rules", and one that also happens in a probe after its click (from about sample 36,000 to 68,000, by
+  default). The alternative is one more click after the mix. That would find all three, but would
+  change the output of a branch that looks at its whole input, as one that normalizes does.
+- **Should `--delay` let in a branch whose click can't be found,** such as one that suppresses clicks?
+  It doesn't, since such a branch looks the same as a dead one.
+- **Should the rig refuse to append the mix to its own input?** `< f >> f` isn't noticed, and fills the
+  disk. Telling that would need access to more files than /proc.
 
 ## What must always hold
 1. Branches that only delay my sound line up to the exact sample.

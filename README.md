@@ -43,7 +43,8 @@ delays by two samples, and the other works on blocks of 256:
 
 When the input ends, the rig sends silence to push out what's still inside the filters. So the mix is
 longer than the input by the overall delay, and by any ringing after that. **A branch's whole response,
-with its delay, has to fit in `--window`,** which is 32,768 samples unless you raise it.
+with its delay, has to fit in `--window`,** which is 32,768 samples unless you raise it. Its peak should
+come in the first three quarters.
 
 To check that it did, the rig sends as much silence again, and listens. If a branch is still sounding,
 the rig says that its end is cut off, and exits with 1. Run it again with a larger `--window`. A
@@ -55,16 +56,19 @@ If a branch's delay varies between probes, the report lists what each found, and
 go ahead anyway, state the delay yourself, as in `--delay high=12`. An s16 sum that's too loud is
 clipped, and the rig says at how many samples.
 
+When the mix ends, the rig also counts each branch's samples, and says if one gained or lost some on
+the way. That can miss a slip, in the cases that NOTES.md lists.
+
 | Exit code | Meaning |
 |-|-|
 | 0 | All went well |
 | 1 | A branch failed, stopped short, couldn't be measured or was still sounding after `--window` |
 | 2 | The command line is wrong, or the input is unreadable or ends in the middle of a sample |
-| 3 | A delay varies between probes, or a branch gained or lost samples during the mix |
+| 3 | A delay varies between probes, or a branch was seen to gain or lose samples during the mix |
 | 4 | The output couldn't be written. A closed pipe gives 141 |
 
-A mix takes under 10 MB of memory however long it is, unless a branch holds its output back. If one
-reads all its input before it answers, the others' output waits in memory.
+A mix of three branches takes about 10 MB of memory however long it is. More branches or a larger window
+take more. If a branch reads all its input before it answers, the others' output waits in memory.
 
 ## What's proved, and what's only tested
 Proved, for every input:
@@ -82,12 +86,14 @@ Proved, for every input:
 - **Samples.** s16 samples are read and written exactly, wherever a pipe's chunks end. An s16 sum is
   exact if it fits, and is otherwise held at full scale.
 - **The end.** The first stretch of silence is long enough to push a whole window out of any branch
-  that works on blocks of its "input needed", even if it drops its last block. If that's unknown or
-  over a window, the stretch is at least two windows. Twice that much is queued for the branches.
+  whose blocks are no longer than was measured, even if it drops its last block. If its input needed is
+  unknown or over a window, the stretch is at least two windows. Twice that much is queued for the
+  branches. The end that's set for each branch's part is never before its delay has passed, or before
+  the window has, less any samples by which it moves the sound earlier.
 - **After the end.** Output that's kept from the aligner is kept for the last check. For s16, that
   check passes it without a word only if no sample is over twice the branch's noise, and with just a
-  warning only if none is over 1% of full scale. Measuring the noise, choosing the sample at which the
-  mix ends, and the check for f32 are only tested.
+  warning only if none is over 1% of full scale. Measuring the noise, telling a steady level from a
+  passing sound, and the check for f32 are only tested.
 - **Success.** A mix succeeds only if no write failed, no branch was seen to end badly or stop short,
   and no check found a slip or a cut-off end. Input that can't be read isn't taken for its end.
 
@@ -95,9 +101,9 @@ Only tested, with simulated filters and with real processes:
 - All that joins those parts to each other and to the pipes: that each branch gets its own input,
   measurements and output, that the rig never deadlocks, that it sees a branch end, that a failure
   becomes the right exit code, and that no process is left behind.
-- The delay of a filter that spreads a click out, the input needed, the wait for input, f32 samples
-  and sums, noticing gained or lost samples during the mix, and the report's words, including the
-  branch that it names.
+- The delay of a filter that spreads a click out, the input needed, the block size, the wait for input,
+  f32 samples and sums, noticing gained or lost samples during the mix, and the report's words,
+  including the branch that it names.
 
 Checked on every mix, since no proof can know what a branch will do: that it ends well, doesn't stop
 short, and has fallen quiet after `--window`.

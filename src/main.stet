@@ -30,7 +30,7 @@ Action is cli.Cli
 data Options {
   format: Format = :s16,     // little-endian 16-bit integers or 32-bit floats
   rate: Rate?,               // samples per second, to show delays in milliseconds too
-  delay: List<StatedDelay>,  // line this branch up by this delay, whatever the probes find
+  delay: List<StatedDelay>,  // line this branch up by this delay, whatever delays the probes find
   probes: ProbeCount = 5,    // how many clicks to send through each branch
   window: Window = 32768,    // how many samples of silence follow each click
   timeout: Timeout = 30s,    // how long each probe may take
