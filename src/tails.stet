@@ -16,7 +16,11 @@ pub type Tail { mixed: Size = 0, limit: Int? = none, overrun: List<Sample> = [] 
 pub fn Tail.new() -> Tail { Tail {} }
 
 // Output after the first `limit` samples is overrun. Until this is called, none is.
-pub fn Tail.end_mix_at(edit self, limit: Int) { @limit = limit }
+pub fn Tail.end_mix_at(edit self, limit: Int) {
+  claim @limit == limit and @mixed == old @mixed and @overrun == old @overrun
+
+  @limit = limit
+}
 
 // Returns the part of the branch's next output that belongs in the mix.
 pub fn Tail.receive(edit self, take sound: List<Sample>) -> List<Sample> {
