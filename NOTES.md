@@ -1,21 +1,6 @@
 # Notes
 
 ## Open questions
-- **What is a filter's delay, if it spreads a click out?** The spec doesn't say. Here it's the middle
-  of the response's peak. That's exact for a plain delay and for a linear-phase filter of odd length.
-  For any other filter the delay depends on the pitch, and no one number lines all of them up. Two
-  equal peaks give the point between them, and half a sample is rounded down without a word. The
-  alternative is the group delay at a pitch that the user names.
-- **Does the "overall delay" include the wait for input?** The report gives it both ways, each with
-  its own branch, since the two branches may differ.
-- **May a branch whose delay varies be mixed at all?** Only at a delay that the user states.
-- **What if a branch rings for longer than `--window`, or for ever?** Rule 2 can't be met by waiting,
-  since the rig has to end (rule 6). So the mix is written as far as the window, and then the run
-  fails and names the branch. What counts as still sounding is under "Other rules".
-- **Is rule 2 kept well enough by listening for one more window?** Three ends are still cut off with
-  exit code 0: an echo after two windows with silence before it, a tail under twice the branch's noise,
-  and, with a warning, a steady level of at most 1%. No wait can rule out the first. The other two
-  could fail the run, but then so would every dithered or stuck filter.
 - **Must a slip during the mix always be noticed?** The spec only asks about probes. The rig counts
   samples, and so misses a slip in a branch with a `--delay`, one within the allowance under "Other
   rules", and one that also happens in a probe after its click (from about sample 36,000 to 68,000, by
@@ -41,7 +26,10 @@
   process fails.
 - The click is half of full scale. The first comes after 4,096 samples, and each probe's is 7,919
   later than the one before.
-- A peak whose middle falls between two samples is rounded down. A delay may be negative.
+- A branch's delay is the middle of its response's peak, rounded down. Two equal peaks give the point
+  between them. A delay may be negative.
+- The overall delay is given both ways, without the wait for input and with it, each with its own branch.
+- A branch whose delay varies is mixed only at a delay that the user states.
 - No delay is given for a branch that's silent, whose output isn't finite, or that's above a quarter of
   its peak in the last quarter window.
 - A branch fails if its output gets more than `--window` samples ahead of its input, if it ends before
@@ -60,6 +48,9 @@
 - `--delay` also overrides a steady delay, and can't be longer than `--window`.
 - `--timeout` is only for probes. The mix waits for as long as a branch or the input takes.
 - If the overall delay is longer than `--window`, the silence at the end is made longer to match.
+- Ringing past `--window` fails the run. The mix is written as far as the window, and the branch is named.
+- Listening for one more window is enough to keep rule 2. An echo after that, with silence before it,
+  isn't noticed.
 - A branch that's never quite silent, as with dither, makes the mix about a window longer.
 - After the window, a branch counts as quiet up to twice its own noise, which is the loudest that it
   gets in the second half of over two windows of silence. Output that isn't finite is never noise. An

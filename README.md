@@ -24,6 +24,7 @@ examples/band.py is a three-way crossover to try it on.
 
 - **Delay** is how many samples later a click comes out, going by the middle of its peak. It's
   measured in five fresh runs of the branch (`--probes`), with the click in a different place in each.
+  Half a sample can't be lined up: a middle that falls between two samples is rounded down.
 - **Input needed** is the fewest samples that get any answer. That's usually the block size, but a
   filter that doesn't flush its output shows the size of its buffer. The rig gives a little at a
   time, and asks /proc whether all of the branch's processes are blocked again. Where that can't be
