@@ -491,6 +491,17 @@ test "a branch that passes its probes and then gains a sample is reported" with 
   })
 }
 
+test "a loss after the last click is reported, though the probes ran on past it" with scenarios {
+  with_filters(main, () => {
+    branches = "dry=gain=1 wet='lose=50000 count=2000'"
+    expect run_mix(branches, to_bytes([1, 2, 3]), window: 32768, probes: 5) == Mixed {
+      exit_code: 3,
+      sound: [2, 4, 6],
+      complaint: "The delay of wet didn't hold during the mix: it lost 2,000 samples or more.",
+    }
+  })
+}
+
 test "a branch that buffers its output and then loses samples is reported" with scenarios {
   with_filters(main, () => {
     mixed = run_mix("a=gain=1 b='buffer=512 lose=20000 count=500'", to_bytes(List.filled(21000, 1)))
