@@ -8,7 +8,7 @@
 //   prefill=N  starts with N samples of silence in its block, so its first answer comes early
 //   skip=N     drops its first N samples
 //   lose=N     drops the sample that comes after the first N, or count=N of them
-//   stutter=N  repeats the sample that comes after the first N
+//   stutter=N  repeats the sample that comes after the first N, once or count=N times
 //   thump=N    adds N to its first sample, or to the one that comes after the first at=N
 //   gain=N     multiplies by N
 //   echo=N     adds half of the sample from N before
@@ -53,7 +53,7 @@ fn filter() -> u8 {
   stick = setting("stick", 0)
   skip = setting("skip", 0)
   lose = setting("lose", Int.max_value())
-  lost_count = setting("count", 1)
+  slip_count = setting("count", 1)
   stutter = setting("stutter", -1)
   thump = setting("thump", 0)
   thump_at = setting("at", 0)
@@ -73,8 +73,8 @@ fn filter() -> u8 {
       if sample != 0 { offset = stick }
       noise = offset + if seen % 7 == 0 { hiss } else { 0 }
       output = value * gain + noise + if seen == thump_at { thump } else { 0 }
-      if seen >= skip and not 0 <= seen - lose < lost_count { line.push(output) }
-      if seen == stutter { line.push(output) }
+      if seen >= skip and not 0 <= seen - lose < slip_count { line.push(output) }
+      if seen == stutter { line.grow_by(slip_count, output) }
       heard.push(sample)
       made.push(value)
     }

@@ -502,6 +502,37 @@ test "a loss after the last click is reported, though the probes ran on past it"
   })
 }
 
+type SlipKind = lose | stutter
+type HoldKind = delay | prepend | skip | block | buffer
+type SlipCount = Int where 1 <= it <= 1000
+type FewProbes = Int where 2 <= it <= 3
+
+data Slip { kind: SlipKind, count: SlipCount, after_click: u16, hold: HoldKind, held: u8 }
+
+test "a slip anywhere after the last click is reported just as a much later one is" (
+  slip: Slip,
+  probes: FewProbes,
+  is_window_long: Bool,
+) with scenarios {
+  set_time_limit(120s)
+
+  // Even the first probe runs on past the last click, if the window is long.
+  window = if is_window_long { 17000 } else { 2000 }
+  after_last_click = 4097 + (probes - 1) * 7919
+  much_later = after_last_click + 4 * window + 7919
+  input = to_bytes(List.filled(much_later, 0))
+  branch = "{slip.hold.name}={Int(slip.held) + 1} count={slip.count} {slip.kind.name}"
+  at = after_last_click + Int(slip.after_click) % (2 * window)
+  with_filters(main, () => {
+    early = run_mix("a='{branch}={at}'", input, window, probes)
+    late = run_mix("a='{branch}={much_later}'", input, window, probes)
+    expect (early.exit_code, early.complaint) == (late.exit_code, late.complaint)
+
+    // Blocks can hide a small slip, but none of three blocks or more.
+    if slip.count >= 3 * (Int(slip.held) + 2) { expect early.exit_code == 3 }
+  })
+}
+
 test "a branch that buffers its output and then loses samples is reported" with scenarios {
   with_filters(main, () => {
     mixed = run_mix("a=gain=1 b='buffer=512 lose=20000 count=500'", to_bytes(List.filled(21000, 1)))
