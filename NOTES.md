@@ -1,11 +1,12 @@
 # Notes
 
 ## Open questions
-- **Must a slip during the mix always be noticed?** The spec only asks about probes. The rig counts
-  samples, and so misses a slip in a branch with a `--delay`, one within the allowance under "Other
-  rules", and one that also happens in a probe after its click (from about sample 36,000 to 68,000, by
-  default). The alternative is one more click after the mix. That would find all three, but would
-  change the output of a branch that looks at its whole input, as one that normalizes does.
+- **May the allowance for blocks grow, to keep rule 7 for every pipeline?** It covers two stages that
+  each drop a last block. A longer pipeline can drop more, and is then accused if the mix ends at a
+  place that no probe came near. That's rare. One case is `--probes 2`, 127 samples of input, and a
+  delay of 440 followed by blocks of 441, 320 and 240. A count can't tell that from a slip. The
+  alternatives are a larger allowance, which hides real slips, or running a suspect again for the whole
+  length of the mix, with a click at the end. More `--probes` make it rarer.
 - **Should `--delay` let in a branch whose click can't be found,** such as one that suppresses clicks?
   It doesn't, since such a branch looks the same as a dead one.
 - **Should the rig refuse to append the mix to its own input?** `< f >> f` isn't noticed, and fills the
@@ -18,6 +19,7 @@
 4. The overall delay is the slowest branch's, and the report names that branch.
 5. If a branch fails or stops short, the run fails. I never take part of a mix for the whole.
 6. No mix of block sizes makes the rig hang, and no branch outlives it.
+7. A branch that only delays my sound is never accused of slipping, whatever its blocks.
 
 ## Other rules
 - A branch is started many times while it's measured, but never beside another copy of itself.
@@ -39,12 +41,17 @@
 - "Input needed" is "over N" if a whole window got no answer, and "unknown" if the branch stayed busy
   for all of `--timeout`. Such a branch can still be mixed.
 - When the mix ends, each branch without a `--delay` is checked for gained or lost samples, by
-  comparing its count with the probes'. A block is the size of its second answer, or the input needed
-  if that's more.
+  comparing its count with the probes'. That covers all that comes after the last probe's click,
+  including the silence that the rig adds. A block is the size of its second answer, or the input
+  needed if that's more.
   - With a block of one sample, any difference counts.
   - A branch that only holds its output back is allowed one sample, since resamplers round.
   - One that drops or fills its last block is allowed two blocks, less two samples, and isn't checked
     if its input needed isn't known.
+- Before a mix, the rig makes sure that the probes' count has no slip in it. That takes one more run,
+  which ends at the last click. If the counts differ, it takes another, with a click after all that was
+  counted. If that click has moved, the count is taken again, in runs that end by the last click. These
+  runs are held to `--timeout`, and a branch that fails in one fails the run.
 - `--delay` also overrides a steady delay, and can't be longer than `--window`.
 - `--timeout` is only for probes. The mix waits for as long as a branch or the input takes.
 - If the overall delay is longer than `--window`, the silence at the end is made longer to match.

@@ -58,7 +58,23 @@ go ahead anyway, state the delay yourself, as in `--delay high=12`. An s16 sum t
 clipped, and the rig says at how many samples.
 
 When the mix ends, the rig also counts each branch's samples, and says if one gained or lost some on
-the way. That can miss a slip, in the cases that NOTES.md lists.
+the way, anywhere after the last probe's click (sample 35,772 by default). The mix is written all the
+same. A slip between two clicks shows as a delay that varies. **A slip before the first click (sample
+4,096) passes for delay.** These slips go unnoticed:
+- Any slip in a branch with a `--delay`.
+- One sample, in a branch that holds its output back.
+- Up to about three blocks, in a branch that drops or fills its last block. If such a branch's input
+  needed is unknown or over a window, any slip.
+- One within a branch's first two blocks, which can be measured as part of a block.
+- A gain and a loss that cancel out, and samples that a branch makes up for, or writes anyway, when
+  its input ends.
+
+A loss of most of a window fails the run with 1. So does one that comes soon after the last click, if
+it and the branch's delay add up to three quarters of a window. The probe then ends too soon for its
+click to be trusted, and nothing is mixed. A larger `--window` shows either as a slip.
+
+A pipeline of three or more stages that each drop a last block can, rarely, be taken for a slip.
+NOTES.md has a case.
 
 | Exit code | Meaning |
 |-|-|

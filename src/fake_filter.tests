@@ -6,6 +6,7 @@
 //   buffer=N   holds its output back until it has N samples, or its input ends
 //   prepend=N  writes N samples of silence before it reads anything
 //   prefill=N  starts with N samples of silence in its block, so its first answer comes early
+//   ahead=N    looks N samples ahead, and never writes its last N
 //   skip=N     drops its first N samples
 //   lose=N     drops the sample that comes after the first N, or count=N of them
 //   stutter=N  repeats the sample that comes after the first N, once or count=N times
@@ -45,6 +46,7 @@ fn earlier(sound: [Int], age: Int) -> Int { sound.get(sound.size - age) else 0 }
 fn filter() -> u8 {
   block_bytes = setting("block", 1) * 2
   buffer = setting("buffer", 0)
+  ahead = setting("ahead", 0)
   gain = setting("gain", 1)
   echo = setting("echo", 0)
   faint = setting("faint", 0)
@@ -58,14 +60,14 @@ fn filter() -> u8 {
   thump = setting("thump", 0)
   thump_at = setting("at", 0)
   stop = setting("stop", Int.max_value())
-  var line = List.filled(setting("delay", 0), 0), written = 0
+  delay = setting("delay", 0)
+  var line = List.filled(delay, 0), written = 0
   var unread = to_bytes(List.filled(setting("prefill", 0), 0))
   var heard = List<Int>(), made = List<Int>(), held = List<Int>(), offset = 0
   io.write_stdout(to_bytes(List.filled(setting("prepend", 0), 0)))
   while written < stop and io.read_stdin_chunk() is some(chunk) {
     unread.extend(chunk)
     whole = unread.size / block_bytes * block_bytes
-    before = line.size
     for sample in from_bytes(unread[..whole]) {
       seen = heard.size
       value =
@@ -79,7 +81,7 @@ fn filter() -> u8 {
       made.push(value)
     }
 
-    count = min(line.size - before, stop - written)
+    count = min(max(line.size - delay - ahead, 0), stop - written)
     held.extend(line[..count])
     if held.size >= buffer { io.write_stdout(to_bytes(replace(edit held, []))) }
     written += count

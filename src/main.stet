@@ -5,6 +5,7 @@ import io
 import system
 import unix
 import ./branches { Branch, BranchError, Setup, StatedDelay }
+import ./counts
 import ./mixer
 import ./pipes
 import ./plans
@@ -108,7 +109,7 @@ fn mix(all: [Branch], options: Options) -> u8 {
     return complain(bad_input, "the mix is raw samples, so send it to a file or a pipe")
   }
 
-  measured = take_measurements(all, options)
+  measured = counts.confirm_all(all, take_measurements(all, options), options.setup())
   planned = plans.make(measured)
   io.print_error(report.text(measured, planned, options.rate))
   plan = planned else return delay_varies

@@ -555,6 +555,22 @@ test "however much a branch holds back, it's told from one that loses samples" w
   })
 }
 
+// The last click is at 12,015, and these branches write nothing until they have 13,000 samples.
+test "an early slip is found in a branch that answers only after the last click" with scenarios {
+  with_filters(main, () => {
+    (branch, at) = each(("buffer=13000", 12016), ("ahead=13000", 14000))
+    mixed = run_mix("a='{branch} lose={at} count=2'", to_bytes([1, 2]), window: 32768)
+    expect mixed.exit_code == 3 and mixed.complaint.contains("it lost 2 samples")
+  })
+}
+
+test "a slip that the mix is too short to reach isn't reported" with scenarios {
+  with_filters(main, () => {
+    expect run_mix("a='{each("lose", "stutter")}=12100 count=9'", to_bytes([1, 2]))
+      == Mixed { sound: [1, 2] }
+  })
+}
+
 // Every probe of this branch drops just as much of its last block, since they're 7,919 apart.
 test "a block as long as the step between probes isn't taken for a slip" with scenarios {
   with_filters(main, () => {

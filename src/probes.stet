@@ -11,11 +11,21 @@ pub data Measurement {
   name: Text,
   shifts: List<Int>,  // how many samples later the click came out, in each probe
   need: Need,
-  surpluses: List<Int> = [],      // how many more samples came out than went in, in each probe
-  keeps_count: Bool = false,      // whether that was the same however long the input was
+  count: Count = Count {},
+  longest_run: Int = 0,           // the most input that any run was given
   noise: Level = 0,               // the loudest that it gets when it's given only silence
   outlasts_window: Bool = false,  // whether a probe heard more than that after the window
   stated_delay: Int? = none,
+}
+
+pub data Count {
+  surpluses: List<Int> = [],  // how many more samples came out than went in, in each of some runs
+  is_kept: Bool = false,      // whether that was the same however long the input was
+}
+
+// `other` is the surplus of one more run, which ends at another place in any block.
+pub fn Count.new(take surpluses: List<Int>, other: Int) -> Count {
+  Count { is_kept: surpluses.all(surplus => surplus == other), surpluses }
 }
 
 // Compares a whole run's surplus with the probes'. Returns about how many samples the branch gained
@@ -23,7 +33,7 @@ pub data Measurement {
 // has stated the branch's delay has already accepted that it isn't exact.
 pub fn Measurement.slip(self, surplus: Int) -> Int? {
   if @stated_delay is not none { return none }
-  beyond = surplus - surplus.clamp(try @surpluses.min(), try @surpluses.max())
+  beyond = surplus - surplus.clamp(try @count.surpluses.min(), try @count.surpluses.max())
   if beyond.abs() > (try @allowance()) { beyond } else { none }
 }
 
@@ -32,7 +42,7 @@ pub fn Measurement.slip(self, surplus: Int) -> Int? {
 fn Measurement.allowance(self) -> Int? {
   match @need {
     :found(answer) if answer.block == 1 => 0
-    _ if @keeps_count => 1
+    _ if @count.is_kept => 1
     :found(answer) => 2 * (answer.block - 1)
     else => none
   }
@@ -71,7 +81,7 @@ fn measure(branch: Branch, setup: Setup, probe_count: Size) -> Measurement {
   claim if succeeds { result.name == branch.name and result.stated_delay is none }
 
   need = needs.measure(branch, setup)
-  var shifts = List<Int>(), surpluses = List<Int>(), late_level: Level = 0
+  var shifts = List<Int>(), surpluses = List<Int>(), longest_probe = 0, late_level: Level = 0
   for probe in 0..probe_count {
     sent_at = clicks.position(probe)
     input = clicks.make(setup.format, sent_at, need.silence_to_flush(setup.window))
@@ -82,25 +92,27 @@ fn measure(branch: Branch, setup: Setup, probe_count: Size) -> Measurement {
 
     shifts.push(found_at - sent_at)
     surpluses.push(output.size - input.size)
+    longest_probe = max(longest_probe, input.size)
     after_window = output[min(sent_at + 1 + setup.window, output.size)..]
     late_level = max(late_level, setup.format.loudest(after_window))
   }
 
-  (noise, silent_surplus) = listen_to_silence(branch, setup, need)
-  keeps_count = surpluses.all(surplus => surplus == silent_surplus)
+  (noise, silence_size, silent_surplus) = listen_to_silence(branch, setup, need)
+  count = Count(surpluses, silent_surplus)
+  longest_run = max(longest_probe, silence_size)
   outlasts_window = not tails.is_quiet(setup.format, late_level, noise)
-  Measurement { name: branch.name, shifts, need, surpluses, keeps_count, noise, outlasts_window }
+  Measurement { name: branch.name, shifts, need, count, longest_run, noise, outlasts_window }
 }
 
-// Returns the branch's noise, and its surplus. The run is one sample shorter than some probe would
-// be, so a branch that drops or fills a block of any size can't have the same surplus in all runs.
-fn listen_to_silence(branch: Branch, setup: Setup, need: Need) -> (Level, Int) {
+// Returns the branch's noise, and the run's size and surplus. It's one sample shorter than some
+// probe would be, so a branch that drops or fills any block can't have one surplus in all runs.
+fn listen_to_silence(branch: Branch, setup: Setup, need: Need) -> (Level, Int, Int) {
   flush_size = need.silence_to_flush(setup.window)
   silence = List.filled(clicks.position_after(flush_size) + flush_size, i32(0))
   output = run_to_end(branch, setup, silence)
 
   // A filter may thump as it starts, and that has a window in which to come out and die away.
-  (noise_in(setup.format, output[output.size / 2..]), output.size - silence.size)
+  (noise_in(setup.format, output[output.size / 2..]), silence.size, output.size - silence.size)
 }
 
 fn noise_in(format: Format, sound: [Sample]) -> Level {
@@ -110,7 +122,7 @@ fn noise_in(format: Format, sound: [Sample]) -> Level {
   sound.map(sample => format.level(sample) else 0).max() else 0
 }
 
-fn run_to_end(branch: Branch, setup: Setup, input: [Sample]) -> List<Sample> {
+pub fn run_to_end(branch: Branch, setup: Setup, input: [Sample]) -> List<Sample> {
   var running = Pipes.start([branch], setup, :kept_for_failure, setup.timeout)
   var output = List<Sample>()
   running.send(input)

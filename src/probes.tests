@@ -2,14 +2,15 @@ import ./needs { Answer }
 
 test "a slip is more than the last blocks could explain" {
   answer = Answer { needed: 3, block: 11, unprompted: 0, is_exact: true }
-  branch = Measurement { name: "b", shifts: [0, 0], need: :found(answer), surpluses: [-2, -7] }
+  count = Count { surpluses: [-2, -7] }
+  branch = Measurement { name: "b", shifts: [0, 0], need: :found(answer), count }
   expect branch.slip(each(-27..=18)) is none
   expect branch.slip(-28) == -21 and branch.slip(19) == 21
 }
 
 test "a branch that keeps count is allowed one sample, for rounding" {
   need = each(Need.over_window(16, true), :never_at_rest)
-  branch = Measurement { name: "b", shifts: [0, 0], need, surpluses: [4, 4], keeps_count: true }
+  branch = Measurement { name: "b", shifts: [0, 0], need, count: Count([4, 4], 4) }
   expect branch.slip(each(3..=5)) is none
   expect branch.slip(2) == -2 and branch.slip(6) == 2
 }

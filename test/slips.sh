@@ -1,0 +1,43 @@
+#!/bin/sh
+# Mixes through real branches that slip, and through some whose blocks only make it look so.
+set -eu
+. "$(dirname "$0")/helpers.sh"
+
+printf '\1\0\2\0\3\0' > short
+printf '\2\0\4\0\6\0' > doubled
+head -c 320000 /dev/zero > long
+
+# Prints a command that passes $1 samples, drops $2 and passes the rest.
+losing() {
+  dd='dd bs=2 iflag=fullblock status=none'
+  echo "$dd count=$1; $dd count=$2 > /dev/null; cat"
+}
+
+expect_exit 3 "$PROGRAM" mix dry=cat wet="$(losing 50000 2000)" < long
+expect_line err "^The delay of wet didn't hold during the mix: it lost 2,000 samples or more.$"
+cmp out long
+
+# The last click is sample 35,772. With this window, every probe runs on past it.
+expect_exit 3 "$PROGRAM" mix --window 100000 dry=cat wet="$(losing 35773 1)" < short
+expect_line err 'it lost 1 sample or more'
+cmp out doubled
+
+# Only the run of silence gets this far, and `tr` holds its output back.
+expect_exit 3 "$PROGRAM" mix dry=cat wet="($(losing 72000 2)) | tr a a" < long
+expect_line err 'it lost 2 samples or more'
+
+# blocks.py N works on N samples at a time, and drops a last block that isn't full.
+cat > blocks.py <<'END'
+import os, sys
+size = 2 * int(sys.argv[1])
+while len(block := sys.stdin.buffer.read(size)) == size:
+    os.write(1, block)
+END
+
+# These stages drop far less of this mix than of any shortened run, so the probes' count must stand.
+stages='python3 blocks.py 441 | python3 blocks.py 320 | python3 blocks.py 256'
+head -c 206 long | expect_exit 0 "$PROGRAM" mix a="(head -c 880 /dev/zero; cat) | $stages"
+
+# This fills its last block, which puts it over a window ahead of some runs, though of no probe.
+expect_exit 0 "$PROGRAM" mix --probes 2 a='dd bs=100000 iflag=fullblock conv=sync status=none' < short
+cmp out short
