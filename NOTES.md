@@ -40,10 +40,10 @@
 - What a branch writes before it has any input doesn't count as an answer.
 - "Input needed" is "over N" if a whole window got no answer, and "unknown" if the branch stayed busy
   for all of `--timeout`. Such a branch can still be mixed.
-- When the mix ends, each branch without a `--delay` is checked for gained or lost samples, by
-  comparing its count with the probes'. That covers all that comes after the last probe's click,
-  including the silence that the rig adds. A block is the size of its second answer, or the input
-  needed if that's more.
+- When the mix ends, each branch is checked for gained or lost samples, with or without a `--delay`,
+  unless its delay varied between probes. Its count is compared with the probes'. That covers all that
+  comes after the last probe's click, including the silence that the rig adds. A block is the size of
+  its second answer, or the input needed if that's more.
   - With a block of one sample, any difference counts.
   - A branch that only holds its output back is allowed one sample, since resamplers round.
   - One that drops or fills its last block is allowed two blocks, less two samples, and isn't checked

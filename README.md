@@ -61,7 +61,7 @@ When the mix ends, the rig also counts each branch's samples, and says if one ga
 the way, anywhere after the last probe's click (sample 35,772 by default). The mix is written all the
 same. A slip between two clicks shows as a delay that varies. **A slip before the first click (sample
 4,096) passes for delay.** These slips go unnoticed:
-- Any slip in a branch with a `--delay`.
+- Any slip in a branch whose delay varies. A steady one is checked even if it has a `--delay`.
 - One sample, in a branch that holds its output back.
 - Up to about three blocks, in a branch that drops or fills its last block. If such a branch's input
   needed is unknown or over a window, any slip.

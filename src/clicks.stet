@@ -79,3 +79,7 @@ pub fn steady_shift(shifts: [Int]) -> Int? {
   first = try shifts.first()
   if shifts.all(shift => shift == first) { first } else { none }
 }
+
+pub spec fn is_steady(shifts: [Int]) -> Bool {
+  shifts.size > 0 and every shift in shifts { shift == shifts[0] }
+}

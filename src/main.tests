@@ -324,7 +324,8 @@ test "a branch that stops before its echo is due fails the mix" with scenarios {
 test "a quarter window of output is enough to check a branch's end by" with scenarios {
   with_filters(main, () => {
     input = to_bytes(List.filled(20000, 1))
-    expect run_mix("--delay b=0 b=stop=20751", input).exit_code == 0
+    enough = run_mix("--delay b=0 b=stop=20751", input)
+    expect enough.exit_code == 3 and enough.complaint.ends_with("it lost 451 samples or more.")
     expect run_mix("--delay b=0 b=stop=20750", input).exit_code == 1
   })
 }
@@ -439,6 +440,25 @@ test "a stated delay is used, and the variation is still reported" with scenario
 
       """
     expect run_command("measure {arguments}") == CommandResult { stdout: expected }
+  })
+}
+
+test "a steady branch is checked for slips, whatever delay is stated for it" with scenarios {
+  with_filters(main, () => {
+    stated = "--delay b={each(0, 3)} b='delay=3"
+    input = to_bytes(List.filled(20001, 1))
+    expect run_mix("{stated}'", input).exit_code == 0
+    mixed = run_mix("{stated} lose={each(12016, 20000)}'", input)
+    expect mixed.exit_code == 3
+    expect mixed.complaint == "The delay of b didn't hold during the mix: it lost 1 sample or more."
+  })
+}
+
+test "a branch whose delay varies isn't checked for slips as well" with scenarios {
+  with_filters(main, () => {
+    input = List.filled(20001, 0)
+    expect run_mix("--delay b=0 b='stutter=5000 lose=20000 count=9'", to_bytes(input))
+      == Mixed { sound: input }
   })
 }
 

@@ -25,8 +25,9 @@ pub fn make(all: [Measurement]) -> Plan? {
     plan.shifts.size == all.size and every i in 0..all.size { is_justified(plan.shifts[i], all[i]) }
   }
 
-  claim (result is not none)
-    == every branch in all { branch.stated_delay is not none or is_steady(branch.shifts) }
+  claim (result is not none) == every branch in all {
+    branch.stated_delay is not none or clicks.is_steady(branch.shifts)
+  }
 
   var shifts = List<Int>()
   for branch in all {
@@ -41,10 +42,6 @@ pub fn make(all: [Measurement]) -> Plan? {
 spec fn is_justified(delay: Int, branch: Measurement) -> Bool {
   if branch.stated_delay is some(stated) { return delay == stated }
   branch.shifts.size > 0 and every shift in branch.shifts { shift == delay }
-}
-
-spec fn is_steady(shifts: [Int]) -> Bool {
-  shifts.size > 0 and every shift in shifts { shift == shifts[0] }
 }
 
 pub data LiveDelay { samples: Int, branch: Int }

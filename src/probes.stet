@@ -29,10 +29,27 @@ pub fn Count.new(take surpluses: List<Int>, other: Int) -> Count {
 }
 
 // Compares a whole run's surplus with the probes'. Returns about how many samples the branch gained
-// or lost on the way, unless blocks that weren't full at the end could explain that. A user who
-// has stated the branch's delay has already accepted that it isn't exact.
+// or lost on the way, unless blocks that weren't full at the end could explain that. A branch
+// whose delay varies has been reported already.
 pub fn Measurement.slip(self, surplus: Int) -> Int? {
-  if @stated_delay is not none { return none }
+  // A steady branch that works a sample at a time is held to its count, whatever was stated for it.
+  claim if clicks.is_steady(@shifts) and @need is :found(answer) and answer.block == 1 {
+    every known in @count.surpluses {
+      if @count.surpluses.all(other => other == known) {
+        result == if surplus == known { none } else { some(surplus - known) }
+      }
+    }
+  }
+
+  // No branch is accused for a count that it was measured to have, or for two blocks that it drops.
+  claim if @count.surpluses.has(surplus) { result is none }
+  claim if not @count.is_kept and @need is :found(answer) {
+    every known in @count.surpluses {
+      if (surplus - known).abs() <= 2 * answer.block - 2 { result is none }
+    }
+  }
+
+  if clicks.steady_shift(@shifts) is none { return none }
   beyond = surplus - surplus.clamp(try @count.surpluses.min(), try @count.surpluses.max())
   if beyond.abs() > (try @allowance()) { beyond } else { none }
 }

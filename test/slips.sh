@@ -26,6 +26,14 @@ cmp out doubled
 expect_exit 3 "$PROGRAM" mix dry=cat wet="($(losing 72000 2)) | tr a a" < long
 expect_line err 'it lost 2 samples or more'
 
+# A stated delay doesn't turn the check off, unless the delay varies between probes.
+expect_exit 3 "$PROGRAM" mix --delay wet=0 dry=cat wet="$(losing 36000 1)" < short
+expect_line err 'it lost 1 sample or more'
+cmp out doubled
+expect_exit 0 "$PROGRAM" mix --delay wet=0 dry=cat wet="$(losing 20000 1)" < short
+expect_line err '^The delay of wet varies between probes'
+cmp out doubled
+
 # blocks.py N works on N samples at a time, and drops a last block that isn't full.
 cat > blocks.py <<'END'
 import os, sys
