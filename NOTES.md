@@ -9,8 +9,6 @@
   length of the mix, with a click at the end. More `--probes` make it rarer.
 - **Should `--delay` let in a branch whose click can't be found,** such as one that suppresses clicks?
   It doesn't, since such a branch looks the same as a dead one.
-- **Should the rig refuse to append the mix to its own input?** `< f >> f` isn't noticed, and fills the
-  disk. Telling that would need access to more files than /proc.
 
 ## What must always hold
 1. Branches that only delay my sound line up to the exact sample.
@@ -69,3 +67,6 @@
 - If an end is cut off and a delay also slips, both are reported, and the exit code is 1.
 - f32 sums aren't clipped, and negative zero is written as zero.
 - The mix isn't written to a terminal.
+- If standard input and output are the same ordinary file, `mix` writes nothing, starts no branch and
+  ends with 2. A device or a socket may be on both sides. The rig tells by /proc/self/fd/0 and 1, and
+  goes ahead if it can't look at those.

@@ -53,6 +53,9 @@ branch's own noise doesn't count, and nor does a sound that's lost in it. An ech
 both stretches of silence, with nothing in the second, can't be noticed. If the probes already hear a
 branch just after the window, the report says so before the mix starts.
 
+`mix` refuses to write to the file that it's reading, as in `< f >> f`. With `< f > f` it refuses too,
+but your shell has emptied the file by then.
+
 If a branch's delay varies between probes, the report lists what each found, and nothing is mixed. To
 go ahead anyway, state the delay yourself, as in `--delay high=12`. An s16 sum that's too loud is
 clipped, and the rig says at how many samples.
@@ -80,7 +83,7 @@ NOTES.md has a case.
 |-|-|
 | 0 | All went well |
 | 1 | A branch failed, stopped short, couldn't be measured or was still sounding after `--window` |
-| 2 | The command line is wrong, or the input is unreadable or ends in the middle of a sample |
+| 2 | The command line is wrong, or the input is unreadable, ends in the middle of a sample or is the same file as the output |
 | 3 | A delay varies between probes, or a branch was seen to gain or lose samples during the mix |
 | 4 | The output couldn't be written. A closed pipe gives 141 |
 

@@ -105,8 +105,16 @@ fn mix(all: [Branch], options: Options) -> u8 {
     any mixer.run returned outcome { is_whole(outcome) }
   }
 
+  // If the input is also the output, no branch is started and nothing is written.
+  claim before pipes.Pipes.start(_, _, _, _) { is_output_the_input returned false }
+  claim before io.write_stdout(_) { is_output_the_input returned false }
+
   if Terminal.is_terminal(:output) {
     return complain(bad_input, "the mix is raw samples, so send it to a file or a pipe")
+  }
+
+  if is_output_the_input() {
+    return complain(bad_input, "the input and the output are the same file")
   }
 
   measured = counts.confirm_all(all, take_measurements(all, options), options.setup())
@@ -117,6 +125,14 @@ fn mix(all: [Branch], options: Options) -> u8 {
   for line in report.warnings(outcome) { io.print_error(line) }
   if outcome.endings.any(((_, ending)) => ending.is_cut_off) { return branch_failed }
   if outcome.slips.is_empty() { 0 } else { delay_varies }
+}
+
+// A device or a socket may be on both sides, since what's written to it isn't read back. A stream
+// that can't be looked at is left for its first read or write to report.
+fn is_output_the_input() -> Bool {
+  input = (io.stat("/proc/self/fd/0") catch _ { none }) else return false
+  output = (io.stat("/proc/self/fd/1") catch _ { none }) else return false
+  input.kind is :file and input.is_same_file(output)
 }
 
 spec fn is_whole(outcome: mixer.Outcome) -> Bool {
