@@ -471,6 +471,26 @@ test "a stated delay only counts for the branch that it names" with scenarios {
   })
 }
 
+test "a branch that hides the click is lined up by its stated delay" with scenarios {
+  with_filters(main, () => {
+    arguments = "--delay wet=2 dry=gain=1 wet='delay=2 gate=16000'"
+    expect run_mix(arguments, to_bytes([1, 2, 3])) == Mixed { sound: [0, 0, 2, 4, 6] }
+
+    expected = """
+      branch    delay  input needed  padding
+      dry           0       about 1        2
+      wet     unknown       about 1        0
+
+      The probes found no delay for wet.
+      The delay of wet is taken as 2 samples, as --delay says.
+      Overall delay: 2 samples, set by wet.
+      With the wait for input: at least 2 samples, set by wet.
+
+      """
+    expect run_command("measure {arguments}") == CommandResult { stdout: expected }
+  })
+}
+
 test "a stated delay that makes no sense is refused" with scenarios {
   with_filters(main, () => {
     delay = each("b=1", "a=x", "a", "a=1 --delay a=1", "a=32769", "a=-9223372036854775808")
