@@ -491,6 +491,35 @@ test "a branch that hides the click is lined up by its stated delay" with scenar
   })
 }
 
+// The click is swallowed in every probe or in one, or is drowned by a hum.
+test "however a click is hidden, its branch is mixed at a stated delay, and only then" (
+  delay: u8,
+  stated: u8,
+) with scenarios {
+  hiding = each("gate=16000", "mute=4096", "mute=12015", "hiss=5000")
+  branches = "a=gain=1 b='delay={delay} {hiding}'"
+  input = to_bytes([1, 2, 3])
+  with_filters(main, () => {
+    for others in ["", "--delay a={stated}"] {
+      refused = run_mix("{others} {branches}", input)
+      expect refused.exit_code == 1 and refused.sound == []
+      expect refused.complaint.starts_with("bands: b: ")
+    }
+
+    mixed = run_mix("--delay b={stated} {branches}", input)
+    var expected = List.filled(1000, 0)
+    for at in 0..3 {
+      expected[Int(stated) + at] += at + 1
+      expected[Int(delay) + at] += at + 1
+    }
+
+    hum = if hiding == "hiss=5000" { 5000 } else { 0 }
+    for at in Int(delay)..expected.size by 7 { expected[at] += hum }
+    expect mixed.exit_code == 0 and mixed.sound.size >= 3 + Int(max(delay, stated))
+    expect expected.starts_with(mixed.sound)
+  })
+}
+
 test "a stated delay that makes no sense is refused" with scenarios {
   with_filters(main, () => {
     delay = each("b=1", "a=x", "a", "a=1 --delay a=1", "a=32769", "a=-9223372036854775808")
