@@ -7,8 +7,6 @@
   delay of 440 followed by blocks of 441, 320 and 240. A count can't tell that from a slip. The
   alternatives are a larger allowance, which hides real slips, or running a suspect again for the whole
   length of the mix, with a click at the end. More `--probes` make it rarer.
-- **Should `--delay` let in a branch whose click can't be found,** such as one that suppresses clicks?
-  It doesn't, since such a branch looks the same as a dead one.
 
 ## What must always hold
 1. Branches that only delay my sound line up to the exact sample.
@@ -18,6 +16,7 @@
 5. If a branch fails or stops short, the run fails. I never take part of a mix for the whole.
 6. No mix of block sizes makes the rig hang, and no branch outlives it.
 7. A branch that only delays my sound is never accused of slipping, whatever its blocks.
+8. A branch whose click wasn't found is only ever mixed at a delay that I stated.
 
 ## Other rules
 - A branch is started many times while it's measured, but never beside another copy of itself.
@@ -31,7 +30,11 @@
 - The overall delay is given both ways, without the wait for input and with it, each with its own branch.
 - A branch whose delay varies is mixed only at a delay that the user states.
 - No delay is given for a branch that's silent, whose output isn't finite, or that's above a quarter of
-  its peak in the last quarter window.
+  its peak in the last quarter window. That fails the run, unless the branch has a `--delay`. Output
+  that isn't finite fails it even then.
+- If any probe of a branch with a `--delay` finds no delay, its delay is "unknown", and its first note
+  says so. If the other probes disagree, the report lists what they found. Its input needed is measured
+  and its end is checked as for any branch.
 - A branch fails if its output gets more than `--window` samples ahead of its input, if it ends before
   its input does, or if it leaves a process running.
 - Of branches that tie for the slowest, the first is named.
@@ -39,9 +42,9 @@
 - "Input needed" is "over N" if a whole window got no answer, and "unknown" if the branch stayed busy
   for all of `--timeout`. Such a branch can still be mixed.
 - When the mix ends, each branch is checked for gained or lost samples, with or without a `--delay`,
-  unless its delay varied between probes. Its count is compared with the probes'. That covers all that
-  comes after the last probe's click, including the silence that the rig adds. A block is the size of
-  its second answer, or the input needed if that's more.
+  unless its delay varied between probes or is unknown. Its count is compared with the probes'. That
+  covers all that comes after the last probe's click, including the silence that the rig adds. A block
+  is the size of its second answer, or the input needed if that's more.
   - With a block of one sample, any difference counts.
   - A branch that only holds its output back is allowed one sample, since resamplers round.
   - One that drops or fills its last block is allowed two blocks, less two samples, and isn't checked

@@ -60,11 +60,14 @@ If a branch's delay varies between probes, the report lists what each found, and
 go ahead anyway, state the delay yourself, as in `--delay high=12`. An s16 sum that's too loud is
 clipped, and the rig says at how many samples.
 
+A noise gate may swallow the click, and a hum may drown it. Such a branch fails the run, unless you
+state its delay. Then the report gives its delay as `unknown`, and it's lined up as you said.
+
 When the mix ends, the rig also counts each branch's samples, and says if one gained or lost some on
 the way, anywhere after the last probe's click (sample 35,772 by default). The mix is written all the
 same. A slip between two clicks shows as a delay that varies. **A slip before the first click (sample
 4,096) passes for delay.** These slips go unnoticed:
-- Any slip in a branch whose delay varies. A steady one is checked even if it has a `--delay`.
+- Any slip in a branch whose delay varies or is unknown. A steady one is checked even with `--delay`.
 - One sample, in a branch that holds its output back.
 - Up to about three blocks, in a branch that drops or fills its last block. If such a branch's input
   needed is unknown or over a window, any slip.

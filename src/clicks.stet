@@ -68,18 +68,19 @@ spec fn is_lone_click(levels: [Level], at: Int) -> Bool {
   every i, level in levels { (level > 0) == (i == at) }
 }
 
-// Returns the shift that every probe measured, or none if they disagree by as much as one sample.
-pub fn steady_shift(shifts: [Int]) -> Int? {
+// Returns the shift that every probe measured. There's none if a probe didn't find its click, or if
+// they disagree by as much as one sample.
+pub fn steady_shift(shifts: [Int?]) -> Int? {
   claim if result is some(steady) {
     every shift in shifts { shift == steady }
   }
 
-  claim (result is none) == (shifts.is_empty() or any shift in shifts { shift != shifts[0] })
+  claim (result is not none) == is_steady(shifts)
 
   first = try shifts.first()
   if shifts.all(shift => shift == first) { first } else { none }
 }
 
-pub spec fn is_steady(shifts: [Int]) -> Bool {
-  shifts.size > 0 and every shift in shifts { shift == shifts[0] }
+pub spec fn is_steady(shifts: [Int?]) -> Bool {
+  shifts.size > 0 and every shift in shifts { shift is not none and shift == shifts[0] }
 }

@@ -48,3 +48,4 @@ test "the probes' clicks fall on different places in the usual blocks" {
 expect position(0) == 4096 and position(7) == 59529
 expect steady_shift([-3, -3, -3]) == -3
 expect steady_shift([7, 7, 8, 7]) is none
+expect steady_shift([7, none, 7]) is none and steady_shift([none, none]) is none

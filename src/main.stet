@@ -31,7 +31,7 @@ Action is cli.Cli
 data Options {
   format: Format = :s16,     // little-endian 16-bit integers or 32-bit floats
   rate: Rate?,               // samples per second, to show delays in milliseconds too
-  delay: List<StatedDelay>,  // line this branch up by this delay, whatever delays the probes find
+  delay: List<StatedDelay>,  // line this branch up by this delay, whatever the probes find
   probes: ProbeCount = 5,    // how many clicks to send through each branch
   window: Window = 32768,    // how many samples of silence follow each click
   timeout: Timeout = 30s,    // how long each probe may take
@@ -72,7 +72,7 @@ fn Options.check_delays(self, all: [Branch]) {
 }
 
 fn take_measurements(all: [Branch], options: Options) -> List<Measurement> {
-  claim before probes.measure_all(_, _, count) { count == options.probes }
+  claim before probes.measure_all(_, _, count, _) { count == options.probes }
 
   // The rig never picks a delay. A branch only has a stated one if --delay gave it.
   claim if succeeds {
@@ -84,12 +84,7 @@ fn take_measurements(all: [Branch], options: Options) -> List<Measurement> {
   }
 
   options.check_delays(all)
-  var measured = probes.measure_all(all, options.setup(), options.probes)
-  for edit branch in measured {
-    branch.stated_delay = options.delay.first_where(stated => stated.name == branch.name)?.samples
-  }
-
-  measured
+  probes.measure_all(all, options.setup(), options.probes, options.delay)
 }
 
 fn measure(all: [Branch], options: Options) -> u8 {

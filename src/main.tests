@@ -520,6 +520,60 @@ test "however a click is hidden, its branch is mixed at a stated delay, and only
   })
 }
 
+test "an unknown delay is noted first, and then what the other probes found" with scenarios {
+  with_filters(main, () => {
+    expected = """
+      branch    delay  input needed  padding
+      a       unknown       about 1        0
+      b       unknown       about 1        1
+
+      The probes found no delay for a.
+      The delay of a varies between probes: 1, 1, 0 samples.
+      The probes heard a still sounding after --window.
+      The delay of a is taken as 1 sample, as --delay says.
+      The probes found no delay for b.
+      The delay of b is taken as 0 samples, as --delay says.
+      Overall delay: 1 sample, set by a.
+      With the wait for input: at least 1 sample, set by a.
+
+      """
+    branches = "a='delay=1 mute=12015 lose=25000 thump=9 at=12115' b='delay=5 mute=4096'"
+    expect run_command("measure --window 100 --probes 4 --delay a=1 --delay b=0 {branches}")
+      == CommandResult { stdout: expected }
+  })
+}
+
+test "a branch whose delay is unknown isn't checked for slips" with scenarios {
+  with_filters(main, () => {
+    input = to_bytes(List.filled(20001, 1))
+    branch = "b='{each("gate=16000", "mute=4096")} lose=20000'"
+    expect run_mix("--delay b=0 {branch}", input).exit_code == 0
+  })
+}
+
+test "a branch whose delay is unknown has its end checked as any other has" with scenarios {
+  with_filters(main, () => {
+    expect run_mix("--delay b=0 a=gain=1 b='gate=16000 faint=25'", to_bytes([1000]), window: 16)
+      == Mixed { exit_code: 1, sound: [2000], complaint: b_is_cut_off }
+
+    input = to_bytes(List.filled(100, 0) + [1000])
+    expect run_mix("--delay b=-100 b='gate=16000 skip=100'", input, window: 100)
+      == Mixed { sound: [1000] }
+  })
+}
+
+test "a stated delay excuses no other failure" with scenarios {
+  with_filters(main, () => {
+    (fault, message) = each(
+      ("code=3", "it exited with code 3"),
+      ("hang=1", "a probe took longer than --timeout"),
+      ("prepend=601", "its output got more than --window samples ahead of its input"),
+    )
+    expect run_mix("--delay b=0 b='gate=16000 {fault}'", to_bytes([1]))
+      == Mixed { exit_code: 1, sound: [], complaint: "bands: b: {message}" }
+  })
+}
+
 test "a stated delay that makes no sense is refused" with scenarios {
   with_filters(main, () => {
     delay = each("b=1", "a=x", "a", "a=1 --delay a=1", "a=32769", "a=-9223372036854775808")

@@ -16,13 +16,20 @@ pub type Plan {
   // Of branches that tie, the first is responsible.
   claim every i in 0..@slowest { @shifts[i] < @overall }
 
-// Returns none if a branch's delay varies, and the user hasn't stated one.
+// Returns none if a branch's delay varies or is unknown, and the user hasn't stated one.
 pub fn make(all: [Measurement]) -> Plan? {
   require all.size > 0
 
   // A branch is lined up by the delay that the user stated, or else by one that every probe found.
   claim if result is some(plan) {
     plan.shifts.size == all.size and every i in 0..all.size { is_justified(plan.shifts[i], all[i]) }
+  }
+
+  // A branch whose click wasn't found is only ever mixed at a delay that the user stated.
+  claim if result is some(plan) {
+    every i, branch in all {
+      if branch.is_delay_unknown() { branch.stated_delay == plan.shifts[i] }
+    }
   }
 
   claim (result is not none) == every branch in all {

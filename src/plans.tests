@@ -1,6 +1,6 @@
 import ./needs { Answer }
 
-fn branch(shifts: [Int], needed: Int = 1, unprompted: Int = 0) -> Measurement {
+fn branch(shifts: [Int?], needed: Int = 1, unprompted: Int = 0) -> Measurement {
   answer = Answer { needed, block: needed, unprompted, is_exact: true }
   Measurement { name: "b", shifts, need: :found(answer) }
 }
@@ -14,6 +14,10 @@ test "the quicker branches are padded, and the first of the slowest is responsib
 
 test "one probe that's a sample out leaves no plan" {
   expect make([branch([3, 3, 3]), branch([9, 9, 10])]) is none
+}
+
+test "one probe that missed its click leaves no plan" {
+  expect make([branch([3, 3, 3]), branch([9, none, 9])]) is none
 }
 
 test "a long block can make a quick branch responsible for the live delay" {

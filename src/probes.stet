@@ -1,6 +1,6 @@
 // Measures branches. Each probe starts its branch afresh, as the mix will.
 import tasks
-import ./branches { Branch, BranchError, Setup }
+import ./branches { Branch, BranchError, Setup, StatedDelay }
 import ./clicks
 import ./needs { Need }
 import ./pipes { Pipes }
@@ -9,7 +9,7 @@ import ./tails
 
 pub data Measurement {
   name: Text,
-  shifts: List<Int>,  // how many samples later the click came out, in each probe
+  shifts: List<Int?>,  // how many samples later the click came out in each probe, if it was found
   need: Need,
   count: Count = Count {},
   longest_run: Int = 0,           // the most input that any run was given
@@ -17,6 +17,11 @@ pub data Measurement {
   outlasts_window: Bool = false,  // whether a probe heard more than that after the window
   stated_delay: Int? = none,
 }
+
+// Whether some probe didn't find its click.
+pub fn Measurement.is_delay_unknown(self) -> Bool { @shifts.any(shift => shift is none) }
+
+pub fn Measurement.found_shifts(self) -> List<Int> { @shifts.filter_map(shift => shift) }
 
 pub data Count {
   surpluses: List<Int> = [],  // how many more samples came out than went in, in each of some runs
@@ -30,7 +35,7 @@ pub fn Count.new(take surpluses: List<Int>, other: Int) -> Count {
 
 // Compares a whole run's surplus with the probes'. Returns about how many samples the branch gained
 // or lost on the way, unless blocks that weren't full at the end could explain that. A branch
-// whose delay varies has been reported already.
+// whose delay varies or is unknown has been reported already.
 pub fn Measurement.slip(self, surplus: Int) -> Int? {
   // A steady branch that works a sample at a time is held to its count, whatever was stated for it.
   claim if clicks.is_steady(@shifts) and @need is :found(answer) and answer.block == 1 {
@@ -65,23 +70,31 @@ fn Measurement.allowance(self) -> Int? {
   }
 }
 
-// How many samples of its input the branch leaves out, if it moves the sound earlier. The probes
-// and the plan, which has `shift` for it, both have to say so.
+// How many samples of its input the branch leaves out, if it moves the sound earlier. The plan
+// has `shift` for it, and the probes have to say so too, unless none of them found its click.
 pub fn Measurement.advance(self, shift: Int) -> Int {
   claim 0 <= result <= max(-shift, 0)
 
-  -min(max(@shifts.min() else 0, shift), 0)
+  -min(max(@found_shifts().min() else shift, shift), 0)
 }
 
 // The branches are measured side by side, but no branch runs beside another copy of itself.
-pub fn measure_all(all: [Branch], setup: Setup, probe_count: Size) -> List<Measurement> {
+pub fn measure_all(
+  all: [Branch],
+  setup: Setup,
+  probe_count: Size,
+  delays: [StatedDelay],
+) -> List<Measurement> {
   claim if succeeds { result.size == all.size }
-  claim before measure(_, _, count) { count == probe_count }
+  claim before measure(_, _, count, _) { count == probe_count }
 
-  tasks.map(all, branch => measure(branch, setup, probe_count))
+  tasks.map(all, branch => {
+    stated_delay = delays.first_where(stated => stated.name == branch.name)?.samples
+    measure(branch, setup, probe_count, stated_delay)
+  })
 }
 
-fn measure(branch: Branch, setup: Setup, probe_count: Size) -> Measurement {
+fn measure(branch: Branch, setup: Setup, probe_count: Size, stated_delay: Int?) -> Measurement {
   // Every probe that was asked for is run, and none of their findings is left out.
   claim if succeeds {
     result.shifts.size == probe_count and clicks.find.calls.size == probe_count
@@ -90,24 +103,33 @@ fn measure(branch: Branch, setup: Setup, probe_count: Size) -> Measurement {
   // Each shift is from where that probe's click was put to where it was found.
   claim if succeeds {
     every probe, shift in result.shifts {
-      clicks.find.calls[probe].result == clicks.position(probe) + shift
+      clicks.find.calls[probe].result == shift.map(found => clicks.position(probe) + found)
     }
   }
 
   claim before clicks.make(_, at, _) { at == clicks.position(clicks.find.calls.size) }
-  claim if succeeds { result.name == branch.name and result.stated_delay is none }
+  claim if succeeds {
+    result.name == branch.name and result.stated_delay == stated_delay
+  }
+
+  // A click that isn't found fails the run, unless the user has stated the delay.
+  claim if succeeds and stated_delay is none { not result.is_delay_unknown() }
 
   need = needs.measure(branch, setup)
-  var shifts = List<Int>(), surpluses = List<Int>(), longest_probe = 0, late_level: Level = 0
+  var shifts = List<Int?>(), surpluses = List<Int>(), longest_probe = 0, late_level: Level = 0
   for probe in 0..probe_count {
     sent_at = clicks.position(probe)
     input = clicks.make(setup.format, sent_at, need.silence_to_flush(setup.window))
     output = run_to_end(branch, setup, input)
-    found_at = clicks.find(setup.format, output, setup.window / 4) catch reason {
-      fail BranchError { name: branch.name, problem: :unclear(reason) }
+    shift = some(clicks.find(setup.format, output, setup.window / 4) - sent_at) catch reason {
+      if stated_delay is none or reason is :blown_up {
+        fail BranchError { name: branch.name, problem: :unclear(reason) }
+      }
+
+      none
     }
 
-    shifts.push(found_at - sent_at)
+    shifts.push(shift)
     surpluses.push(output.size - input.size)
     longest_probe = max(longest_probe, input.size)
     after_window = output[min(sent_at + 1 + setup.window, output.size)..]
@@ -118,7 +140,16 @@ fn measure(branch: Branch, setup: Setup, probe_count: Size) -> Measurement {
   count = Count(surpluses, silent_surplus)
   longest_run = max(longest_probe, silence_size)
   outlasts_window = not tails.is_quiet(setup.format, late_level, noise)
-  Measurement { name: branch.name, shifts, need, count, longest_run, noise, outlasts_window }
+  Measurement {
+    name: branch.name,
+    shifts,
+    need,
+    count,
+    longest_run,
+    noise,
+    outlasts_window,
+    stated_delay,
+  }
 }
 
 // Returns the branch's noise, and the run's size and surplus. It's one sample shorter than some

@@ -12,12 +12,12 @@ pub fn text(all: [Measurement], plan: Plan?, rate: Int?) -> Text {
   var rows: List<List<Text>> = [["branch", "delay", "input needed", "padding"]]
   var notes = List<Text>()
   for index, branch in all {
-    steady = clicks.steady_shift(branch.shifts)
-    delay = steady.map(shift => "{shift}") else "varies"
     padding = plan.map(known => "{known.padding[index]}") else "-"
-    rows.push([branch.name, delay, need_cell(branch.need), padding])
-    if steady is none {
-      shifts = branch.shifts.map(shift => "{shift}").join(", ")
+    rows.push([branch.name, delay_cell(branch), need_cell(branch.need), padding])
+    if branch.is_delay_unknown() { notes.push("The probes found no delay for {branch.name}.") }
+    found = branch.found_shifts()
+    if found.any(shift => shift != found[0]) {
+      shifts = found.map(shift => "{shift}").join(", ")
       notes.push("The delay of {branch.name} varies between probes: {shifts} samples.")
     }
 
@@ -67,6 +67,11 @@ fn ending_warning(name: Str, ending: Ending) -> Text? {
     :sounding => "The end of {name} is cut off: it was still sounding after --window."
     :unheard => "The end of {name} may be cut off: its output stopped too soon to tell."
   }
+}
+
+fn delay_cell(branch: Measurement) -> Text {
+  if branch.is_delay_unknown() { return "unknown" }
+  clicks.steady_shift(branch.shifts).map(shift => "{shift}") else "varies"
 }
 
 fn need_cell(need: Need) -> Text {
