@@ -34,7 +34,8 @@
   that isn't finite fails it even then.
 - If any probe of a branch with a `--delay` finds no delay, its delay is "unknown", and its first note
   says so. If the other probes disagree, the report lists what they found. Its input needed is measured
-  and its end is checked as for any branch.
+  and its end is checked as for any branch. If all that it adds to the mix is zeros, the mix is written,
+  and the run says so and ends with 1. That holds even if the input was silent or empty.
 - A branch fails if its output gets more than `--window` samples ahead of its input, if it ends before
   its input does, or if it leaves a process running.
 - Of branches that tie for the slowest, the first is named.
@@ -67,7 +68,8 @@
   the mix succeeds. Fixed-point filters stick like that, and no window would be long enough. Steady
   means that each eighth of what the rig hears after the window has the same peak.
 - The mix fails if a branch gives less than a quarter window of output to check its end by.
-- If an end is cut off and a delay also slips, both are reported, and the exit code is 1.
+- If an end is cut off or a branch seems dead, and a delay also slips, each is reported, and the exit
+  code is 1.
 - f32 sums aren't clipped, and negative zero is written as zero.
 - The mix isn't written to a terminal.
 - If standard input and output are the same ordinary file, `mix` writes nothing, starts no branch and

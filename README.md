@@ -61,7 +61,8 @@ go ahead anyway, state the delay yourself, as in `--delay high=12`. An s16 sum t
 clipped, and the rig says at how many samples.
 
 A noise gate may swallow the click, and a hum may drown it. Such a branch fails the run, unless you
-state its delay. Then the report gives its delay as `unknown`, and it's lined up as you said.
+state its delay. Then the report gives its delay as `unknown`, and it's lined up as you said. It might
+be dead, so if it adds only zeros to the mix, the rig says so and exits with 1.
 
 When the mix ends, the rig also counts each branch's samples, and says if one gained or lost some on
 the way, anywhere after the last probe's click (sample 35,772 by default). The mix is written all the
@@ -85,7 +86,7 @@ NOTES.md has a case.
 | Exit code | Meaning |
 |-|-|
 | 0 | All went well |
-| 1 | A branch failed, stopped short, couldn't be measured or was still sounding after `--window` |
+| 1 | A branch failed, stopped short, couldn't be measured, was still sounding after `--window`, or hid the click and was silent all through the mix |
 | 2 | The command line is wrong, or the input is unreadable, ends in the middle of a sample or is the same file as the output |
 | 3 | A delay varies between probes, or a branch was seen to gain or lose samples during the mix |
 | 4 | The output couldn't be written. A closed pipe gives 141 |

@@ -95,7 +95,8 @@ fn measure(all: [Branch], options: Options) -> u8 {
 }
 
 fn mix(all: [Branch], options: Options) -> u8 {
-  // Exit code 0 means that the mix ran to its end, and no branch slipped or was cut off.
+  // Exit code 0 means that the mix ran to its end, and no branch slipped, was cut off or seems
+  // dead.
   claim if succeeds and result == 0 {
     any mixer.run returned outcome { is_whole(outcome) }
   }
@@ -119,6 +120,7 @@ fn mix(all: [Branch], options: Options) -> u8 {
   outcome = mixer.run(all, measured, plan, options.setup())
   for line in report.warnings(outcome) { io.print_error(line) }
   if outcome.endings.any(((_, ending)) => ending.is_cut_off) { return branch_failed }
+  if not outcome.silent.is_empty() { return branch_failed }
   if outcome.slips.is_empty() { 0 } else { delay_varies }
 }
 
@@ -131,7 +133,9 @@ fn is_output_the_input() -> Bool {
 }
 
 spec fn is_whole(outcome: mixer.Outcome) -> Bool {
-  outcome.slips.is_empty() and every named in outcome.endings { named.1 is :quiet | :stuck }
+  outcome.slips.is_empty()
+    and outcome.silent.is_empty()
+    and every named in outcome.endings { named.1 is :quiet | :stuck }
 }
 
 fn run(action: Action) -> u8 {

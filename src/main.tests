@@ -562,6 +562,42 @@ test "a branch whose delay is unknown has its end checked as any other has" with
   })
 }
 
+const b_is_silent = "The output of b was silent all through the mix."
+
+test "a branch whose delay is unknown fails the mix if it gives only zeros" with scenarios {
+  with_filters(main, () => {
+    branches = each("a=gain=1 b=gain=0", "b=gain=0 a=gain=1", "a=gain=1 b=gate=1")
+    expect run_mix("--delay b=2 {branches}", to_bytes([1, 2, 3]))
+      == Mixed { exit_code: 1, sound: [0, 0, 1, 2, 3], complaint: b_is_silent }
+  })
+}
+
+test "one sample anywhere in the mix shows that a branch isn't dead" with scenarios {
+  with_filters(main, () => {
+    var input = List.filled(70000, 0)
+    input[each(0, 40000, 69999)] = -1
+    expect run_mix("--delay b=0 b=gate=16000", to_bytes(input)) == Mixed { sound: input }
+  })
+}
+
+test "silence only counts against a branch that some probe didn't hear" with scenarios {
+  with_filters(main, () => {
+    input = to_bytes([0, 0])
+    expect run_mix("--delay b=0 b={each("gain=1", "lose=5000")}", input) == Mixed { sound: [0, 0] }
+    expect run_mix("--delay b=0 b=mute=4096", input)
+      == Mixed { exit_code: 1, sound: [0, 0], complaint: b_is_silent }
+  })
+}
+
+test "a silent branch and another's slip are both reported, with exit code 1" with scenarios {
+  with_filters(main, () => {
+    command = "mix --probes 2 --window 600 --delay b=0 a=lose=20000 b=gain=0"
+    process = start_command(command, piped_input: to_bytes(List.filled(20001, 1)))
+    expect process.wait_for_exit(1h) == 1
+    expect process.stderr().ends_with("it lost 1 sample or more.\n{b_is_silent}\n")
+  })
+}
+
 test "a stated delay excuses no other failure" with scenarios {
   with_filters(main, () => {
     (fault, message) = each(

@@ -19,6 +19,7 @@ pub data Outcome {
   clipped: Int,
   slips: List<(Text, Int)>,  // the branches that gained or lost samples, and how many they gained
   endings: List<(Text, Ending)>,  // for every branch
+  silent: List<Text>,  // the branches whose delay is unknown, and that gave only zeros
 }
 
 type Mixer {
@@ -74,6 +75,12 @@ pub fn run(all: [Branch], measured: [Measurement], plan: Plan, setup: Setup) -> 
     every Measurement.slip returned gained { gained is none }
   }
 
+  // Nor is a branch that seems dead passed over.
+  claim if succeeds { Measurement.seems_dead.calls.size == measured.size }
+  claim if succeeds and result.silent.is_empty() {
+    every Measurement.seems_dead returned is_dead { not is_dead }
+  }
+
   span = max(setup.window, plan.overall)
   flush_sizes = measured.map(branch => branch.need.silence_to_flush(span))
   flush_size = flush_sizes.max() else panic("there's a branch")
@@ -97,13 +104,14 @@ pub fn run(all: [Branch], measured: [Measurement], plan: Plan, setup: Setup) -> 
   mixer.write(last_parts)
   if mixer.input.is_mid_sample() { fail InputError.half_sample }
 
-  var slips = List<(Text, Int)>(), endings = List<(Text, Ending)>()
+  var slips = List<(Text, Int)>(), endings = List<(Text, Ending)>(), silent = List<Text>()
   for index, branch in measured {
     if branch.slip(mixer.pipes.surplus(index)) is some(gained) { slips.push((branch.name, gained)) }
     endings.push((branch.name, mixer.tails[index].ending(setup.format, branch.noise, setup.window)))
+    if branch.seems_dead(mixer.tails[index]) { silent.push(branch.name) }
   }
 
-  Outcome { clipped: mixer.clipped, slips, endings }
+  Outcome { clipped: mixer.clipped, slips, endings, silent }
 }
 
 // Whether this much silence gets a whole window out of a branch, wherever the input ends, and even

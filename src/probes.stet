@@ -5,7 +5,7 @@ import ./clicks
 import ./needs { Need }
 import ./pipes { Pipes }
 import ./samples { Format, Level, Sample }
-import ./tails
+import ./tails { Tail }
 
 pub data Measurement {
   name: Text,
@@ -22,6 +22,9 @@ pub data Measurement {
 pub fn Measurement.is_delay_unknown(self) -> Bool { @shifts.any(shift => shift is none) }
 
 pub fn Measurement.found_shifts(self) -> List<Int> { @shifts.filter_map(shift => shift) }
+
+// Whether nothing has shown that the branch works, neither its probes nor its part of the mix.
+pub fn Measurement.seems_dead(self, tail: Tail) -> Bool { @is_delay_unknown() and tail.is_silent }
 
 pub data Count {
   surpluses: List<Int> = [],  // how many more samples came out than went in, in each of some runs

@@ -53,6 +53,7 @@ pub fn warnings(outcome: Outcome) -> List<Text> {
   })
 
   lines += outcome.endings.filter_map(((name, ending)) => ending_warning(name, ending))
+  lines += outcome.silent.map(name => "The output of {name} was silent all through the mix.")
   if outcome.clipped > 0 {
     lines.push("The mix is clipped at {length(outcome.clipped, none)}.")
   }

@@ -11,13 +11,19 @@ pub table Ending | is_cut_off: Bool {
 }
 
 // Divides one branch's output between the mix and the overrun.
-pub type Tail { mixed: Size = 0, limit: Int? = none, overrun: List<Sample> = [] }
+pub type Tail {
+  mixed: Size = 0,
+  limit: Int? = none,
+  overrun: List<Sample> = [],
+  pub readonly is_silent: Bool = true,  // whether all that has gone into the mix is zeros
+}
 
 pub fn Tail.new() -> Tail { Tail {} }
 
 // Output after the first `limit` samples is overrun. Until this is called, none is.
 pub fn Tail.end_mix_at(edit self, limit: Int) {
   claim @limit == limit and @mixed == old @mixed and @overrun == old @overrun
+  claim @is_silent == old @is_silent
 
   @limit = limit
 }
@@ -29,12 +35,14 @@ pub fn Tail.receive(edit self, take sound: List<Sample>) -> List<Sample> {
     and @overrun == old @overrun + (old sound)[result.size..]
   claim @mixed == old @mixed + result.size and @limit == old @limit
   claim result.size == (old sound).size or (@limit is some(limit) and @mixed >= limit)
+  claim @is_silent == (old @is_silent and every sample in result { sample == 0 })
 
   if @limit is some(limit) {
     @overrun.append(sound.split_off((limit - @mixed).clamp(0, sound.size)))
   }
 
   @mixed += sound.size
+  @is_silent = @is_silent and sound.all(sample => sample == 0)
   sound
 }
 

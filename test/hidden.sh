@@ -39,6 +39,10 @@ Overall delay: 5 samples, set by hum.
 With the wait for input: at least 5 samples, set by hum.
 END
 
+expect_exit 1 "$PROGRAM" mix --delay wet=0 dry=cat wet="stdbuf -o0 tr '\\001-\\377' '\\000'" < in
+expect_line err '^The output of wet was silent all through the mix.$'
+cmp in out
+
 # This turns silence into NaN.
 expect_exit 1 "$PROGRAM" measure --format f32 --delay wet=0 wet="stdbuf -o0 tr '\\000' '\\377'"
 expect_line err "^bands: wet: its output isn't a number"
