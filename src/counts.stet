@@ -42,7 +42,7 @@ fn confirm(branch: Branch, measured: Measurement, setup: Setup) -> Count {
     end = max(end, answer.needed + 1)
   }
 
-  counter.count_up_to(end, measured.shifts.size)
+  counter.count_up_to(end, measured.count.surpluses)
 }
 
 // `longest` is the most input that the branch was given while it was measured.
@@ -57,17 +57,20 @@ fn Counter.shift_after_probes(self) -> Int? {
   found_at - @longest
 }
 
-// Counts again, in runs of at most `end` samples. Two of them differ by one sample, so a branch
-// that drops or fills a block of any size can't have the same surplus in all.
-fn Counter.count_up_to(self, end: Int, probe_count: Size) -> Count {
+// Replaces the surplus of each probe that ran past `end`, as the last did, with a shorter run's.
+// Two of those runs differ by one sample, so a branch that drops or fills a block of any size can't
+// have the same surplus in all.
+fn Counter.count_up_to(self, end: Int, probed: [Int]) -> Count {
   claim before Counter.surplus_of(_, size) { size <= end }
 
-  var sizes = List<Int>()
-  for probe in 0..probe_count {
-    sizes.push_unique(shorten(clicks.position(probe) + 1 + @flush_size(), end, @need))
+  var surpluses = List<Int>(), sizes = List<Int>()
+  for probe, surplus in probed {
+    size = clicks.position(probe) + 1 + @flush_size()
+    shorter = shorten(size, end, @need)
+    if shorter == size { surpluses.push(surplus) } else { sizes.push_unique(shorter) }
   }
 
-  surpluses = sizes.map(size => @surplus_of(size))
+  surpluses += sizes.map(size => @surplus_of(size))
   Count(surpluses, @surplus_of(sizes[0] - 1))
 }
 
