@@ -80,8 +80,9 @@ A loss of most of a window fails the run with 1. So does one that comes soon aft
 it and the branch's delay add up to three quarters of a window. The probe then ends too soon for its
 click to be trusted, and nothing is mixed. A larger `--window` shows either as a slip.
 
-A pipeline of three or more stages that each drop a last block can, rarely, be taken for a slip.
-NOTES.md has a case.
+To learn what count to expect, `mix` runs each branch once or twice more than `measure` does, and a few
+more times if it slips. A pipeline of three or more stages that each drop a last block can, rarely, be
+taken for a slip. NOTES.md has a case.
 
 | Exit code | Meaning |
 |-|-|
@@ -100,9 +101,11 @@ Proved, for every input:
   window, is found at exactly that sample. For f32, turning samples into the levels that this search
   reads is only tested.
 - **Probing.** A branch gets as many probes as you asked for. Each one's finding is kept, as the
-  distance from where its click was put to where it was found.
+  distance from where its click was put to where it was found. A click that isn't found fails the run,
+  unless the branch has a `--delay`.
 - **Planning.** A branch is lined up by a delay that every probe found, or that you stated for it.
-  There's a plan if and only if each branch has such a delay.
+  There's a plan if and only if each branch has such a delay. So a branch whose click wasn't found is
+  only ever lined up by a delay that you stated.
 - **Padding** brings every branch to the overall delay, which is that of the first of the slowest
   branches. So branches that only delay the sound by those amounts line up to the exact sample.
 - **The aligner,** which holds the branches' output, moves, skips and repeats no sample, however that
@@ -118,8 +121,16 @@ Proved, for every input:
   check passes it without a word only if no sample is over twice the branch's noise, and with just a
   warning only if none is over 1% of full scale. Measuring the noise, telling a steady level from a
   passing sound, and the check for f32 are only tested.
+- **Counting.** A branch isn't accused of slipping if its count is one that it was measured to have, or,
+  if it drops or fills blocks, is within two blocks, less two samples, of one. A steady branch with a
+  block of one sample and one measured count is accused of any difference, with or without `--delay`.
+  Measuring those counts without a slip in them is only tested, and so is that a plain delay stays
+  within the allowance.
+- **The recording.** `mix` starts no branch and writes no sample unless its check for one file on both
+  sides has passed. The check itself is only tested.
 - **Success.** A mix succeeds only if no write failed, no branch was seen to end badly or stop short,
-  and no check found a slip or a cut-off end. Input that can't be read isn't taken for its end.
+  and no check found a slip, a cut-off end or a silent branch of unknown delay. Input that can't be
+  read isn't taken for its end.
 
 Only tested, with simulated filters and with real processes:
 - All that joins those parts to each other and to the pipes: that each branch gets its own input,
