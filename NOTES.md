@@ -1,12 +1,10 @@
 # Notes
 
 ## Open questions
-- **May the allowance for blocks grow, to keep rule 7 for every pipeline?** It covers two stages that
-  each drop a last block. A longer pipeline can drop more, and is then accused if the mix ends at a
-  place that no probe came near. That's rare. One case is `--probes 2`, 127 samples of input, and a
-  delay of 440 followed by blocks of 441, 320 and 240. A count can't tell that from a slip. The
-  alternatives are a larger allowance, which hides real slips, or running a suspect again for the whole
-  length of the mix, with a click at the end. More `--probes` make it rarer.
+- **May `--delay` be longer than `--window`, if that's what the probes found?** A branch that both writes
+  silence first and has a delay line can measure longer than the window. Advice lists every delay, and
+  that one would be refused, while any shorter one would cut off the branch's end. So to keep rules 2
+  and 10, `response` gives no advice then. A larger `--window` brings it back.
 
 ## What must always hold
 1. Branches that only delay my sound line up to the exact sample.
@@ -15,16 +13,22 @@
 4. The overall delay is the slowest branch's, and the report names that branch.
 5. If a branch fails or stops short, the run fails. I never take part of a mix for the whole.
 6. No mix of block sizes makes the rig hang, and no branch outlives it.
-7. A branch that only delays my sound is never accused of slipping, whatever its blocks.
+7. A branch that only delays my sound is never accused of slipping, whatever its blocks, so long as no
+   more than two of its stages drop or fill a block.
 8. A branch whose click wasn't found is only ever mixed at a delay that I stated.
+9. For linear branches, the `sum` that `response` shows is what `mix` really gives with the same options.
+10. Advice is never applied unasked. If I follow it, it's accepted, and I get the loss that it promised.
 
 ## Other rules
 - A branch is started many times while it's measured, but never beside another copy of itself.
   Different branches run side by side.
 - A branch's standard error is shown during the mix. In a probe, its end is shown only if the branch's
   process fails.
-- The click is half of full scale. The first comes after 4,096 samples, and each probe's is 7,919
-  later than the one before.
+- The click is half of full scale, unless `--level` gives a whole number of dB from -60 to -1. That's
+  rounded to the nearest sample value, with 32,768 as the full scale of s16. The first click comes after
+  4,096 samples, and each probe's is 7,919 later than the one before.
+- If any probe's s16 output reaches -32,768 or 32,767, the report says so, in the branch's last note.
+  The note for `--invert` comes just before it.
 - A branch's delay is the middle of its response's peak, rounded down. Two equal peaks give the point
   between them. A delay may be negative.
 - The overall delay is given both ways, without the wait for input and with it, each with its own branch.
@@ -55,6 +59,7 @@
   counted. If that click has moved, the count is taken again, in runs that end by the last click. These
   runs are held to `--timeout`, and a branch that fails in one fails the run.
 - `--delay` also overrides a steady delay, and can't be longer than `--window`.
+- `--invert` has to name a branch, and no branch twice. Only the whole s16 result is clipped.
 - `--timeout` is only for probes. The mix waits for as long as a branch or the input takes.
 - If the overall delay is longer than `--window`, the silence at the end is made longer to match.
 - Ringing past `--window` fails the run. The mix is written as far as the window, and the branch is named.
@@ -75,3 +80,21 @@
 - If standard input and output are the same ordinary file, `mix` writes nothing, starts no branch and
   ends with 2. A device or a socket may be on both sides. The rig tells by /proc/self/fd/0 and 1, and
   goes ahead if it can't look at those.
+- `response` needs a `--rate` over 250, or it starts no branch and ends with 2.
+  - Its pitches are 125 × 2^(k/24) Hz, rounded to whole Hz, below half the rate and at most 20,000.
+    Every eighth gets a row.
+  - A branch's gain comes from all of its output in the first probe, before the click too.
+  - A pitch doesn't count if the branches' gain in phase is under -30 dB, before rounding. If none
+    counts, there's no worst loss and no advice.
+  - Each figure is finally rounded to one decimal, held within ±99.9, and never -0.0. Losses are compared
+    as printed, and the lowest pitch wins a tie. They never change the exit code.
+  - If a delay varies or is unknown, even with `--delay`, the report is followed only by a line that
+    names the first such branch, and the exit code is 3. A hidden click with no `--delay` fails the run
+    with 1, as it does for `measure`.
+- Advice is given only if it lowers the worst loss by 1.0 dB or more.
+  - The first branch keeps its delay and sign. No other moves by over 10 ms from the delay that it's lined
+    up by now, which is its `--delay` if it has one, or to a delay that's longer than `--window`.
+  - With two branches it's the best possible. Of equals it's the smallest move, then the one that keeps
+    the sign, and then the shorter delay.
+  - It can be pasted into a shell: a name is quoted if it needs to be, and one that starts with a dash is
+    joined to its option, as in `--invert=-x`.
