@@ -32,6 +32,7 @@ data Options {
   format: Format = :s16,     // little-endian 16-bit integers or 32-bit floats
   rate: Rate?,               // samples per second, to show delays in milliseconds too
   delay: List<StatedDelay>,  // line this branch up by this delay, whatever the probes find
+  invert: List<Text>,        // subtract this branch instead of adding it
   probes: ProbeCount = 5,    // how many clicks to send through each branch
   window: Window = 32768,    // how many samples of silence follow each click
   timeout: Timeout = 30s,    // how long each probe may take
@@ -39,7 +40,9 @@ data Options {
   settle: Timeout = 100ms,
 }
 
-Options is cli.Cli { format as "--format", delay as "--delay NAME=SAMPLES" }
+Options is cli.Cli {
+  format as "--format", delay as "--delay NAME=SAMPLES", invert as "--invert NAME"
+}
 
 type Branches = List<Branch>
   where it.size > 0 and Set.of(it.map(branch => branch.name)).size == it.size,
@@ -55,16 +58,22 @@ fn Options.setup(self) -> Setup {
   Setup { format: @format, window: @window, timeout: @timeout, settle: @settle }
 }
 
-fn Options.check_delays(self, all: [Branch]) {
+fn check_names(option: LogLine, names: [Text], all: [Branch]) {
+  for name in names {
+    if not all.any(branch => branch.name == name) {
+      fail cli.invalid("bands", "{option} names {name}, which isn't a branch")
+    }
+
+    if names.count(other => other == name) > 1 {
+      fail cli.invalid("bands", "{option} names {name} twice")
+    }
+  }
+}
+
+fn Options.check(self, all: [Branch]) {
+  check_names("--delay", @delay.map(stated => stated.name), all)
+  check_names("--invert", @invert, all)
   for stated in @delay {
-    if not all.any(branch => branch.name == stated.name) {
-      fail cli.invalid("bands", "--delay names {stated.name}, which isn't a branch")
-    }
-
-    if @delay.count(other => other.name == stated.name) > 1 {
-      fail cli.invalid("bands", "--delay names {stated.name} twice")
-    }
-
     if not -@window <= stated.samples <= @window {
       fail cli.invalid("bands", "the --delay of {stated.name} is longer than --window")
     }
@@ -72,7 +81,7 @@ fn Options.check_delays(self, all: [Branch]) {
 }
 
 fn take_measurements(all: [Branch], options: Options) -> List<Measurement> {
-  claim before probes.measure_all(_, _, count, _) { count == options.probes }
+  claim before probes.measure_all(_, _, count, _, _) { count == options.probes }
 
   // The rig never picks a delay. A branch only has a stated one if --delay gave it.
   claim if succeeds {
@@ -83,8 +92,13 @@ fn take_measurements(all: [Branch], options: Options) -> List<Measurement> {
     }
   }
 
-  options.check_delays(all)
-  probes.measure_all(all, options.setup(), options.probes, options.delay)
+  // Nor does it pick a sign.
+  claim if succeeds {
+    every branch in result { branch.is_inverted == options.invert.has(branch.name) }
+  }
+
+  options.check(all)
+  probes.measure_all(all, options.setup(), options.probes, options.delay, options.invert)
 }
 
 fn measure(all: [Branch], options: Options) -> u8 {

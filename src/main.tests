@@ -786,3 +786,33 @@ test "samples aren't written to a terminal" with scenarios {
     expect run_command("mix a=gain=1", has_terminal: true).exit_code == 2
   })
 }
+
+test "just the branches that --invert names are subtracted" with scenarios {
+  with_filters(main, () => {
+    (options, gain) = each(("--invert a", 9), ("--invert b", -9), ("--invert b --invert a", -11))
+    expect run_mix("{options} a=delay=1 b=gain=10", to_bytes([1, 2]))
+      == Mixed { sound: [0, gain, 2 * gain] }
+  })
+}
+
+test "an inversion is noted after the branch's stated delay" with scenarios {
+  with_filters(main, () => {
+    notes = """
+      The delay of a is taken as 0 samples, as --delay says.
+      The output of a is inverted, as --invert says.
+      The delay of b is taken as 0 samples, as --delay says.
+      Overall
+      """
+    result = run_command("measure --window 16 --invert a --delay b=0 --delay a=0 a=gain=1 b=gain=1")
+    expect result.exit_code == 0 and result.stdout.contains(notes)
+  })
+}
+
+test "--invert has to name a branch, and only once" with scenarios {
+  with_filters(main, () => {
+    (options, problem) =
+      each(("--invert b", "b, which isn't a branch"), ("--invert a --invert a", "a twice"))
+    result = run_command("{each("measure", "mix")} {options} a=gain=1", input: "")
+    expect result.exit_code == 2 and result.stderr.contains("--invert names {problem}")
+  })
+}

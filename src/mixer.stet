@@ -27,6 +27,7 @@ type Mixer {
   overall_delay: Int,
   flush_size: Int,
   reaches: List<Int>,  // how far past the input's end each branch's output goes into the mix
+  is_inverted: List<Bool>,
   pipes: Pipes,
   tails: List<Tail>,
   aligner: Aligner,
@@ -89,6 +90,7 @@ pub fn run(all: [Branch], measured: [Measurement], plan: Plan, setup: Setup) -> 
     overall_delay: plan.overall,
     flush_size,
     reaches: List.filled_by(measured.size, i => flush_size - measured[i].advance(plan.shifts[i])),
+    is_inverted: measured.map(branch => branch.is_inverted),
     pipes: Pipes.start(all, setup, :shown, forever),
     tails: all.map(_ => Tail()),
     aligner: Aligner(plan),
@@ -187,7 +189,7 @@ fn Mixer.end_input(edit self) {
 }
 
 fn Mixer.write(edit self, parts: [List<Sample>]) {
-  sum = @format.add(parts)
+  sum = @format.add(parts, @is_inverted)
   @clipped += sum.clipped
   if not sum.sound.is_empty() { io.write_stdout(@format.encode(sum.sound)) }
 }

@@ -16,6 +16,7 @@ pub data Measurement {
   noise: Level = 0,               // the loudest that it gets when it's given only silence
   outlasts_window: Bool = false,  // whether a probe heard more than that after the window
   stated_delay: Int? = none,
+  is_inverted: Bool = false,  // whether the user wants it subtracted
 }
 
 // Whether some probe didn't find its click.
@@ -87,13 +88,15 @@ pub fn measure_all(
   setup: Setup,
   probe_count: Size,
   delays: [StatedDelay],
+  inverted: [Text],
 ) -> List<Measurement> {
   claim if succeeds { result.size == all.size }
   claim before measure(_, _, count, _) { count == probe_count }
 
   tasks.map(all, branch => {
     stated_delay = delays.first_where(stated => stated.name == branch.name)?.samples
-    measure(branch, setup, probe_count, stated_delay)
+    measured = measure(branch, setup, probe_count, stated_delay)
+    Measurement { ..measured, is_inverted: inverted.has(branch.name) }
   })
 }
 

@@ -28,6 +28,10 @@ pub fn text(all: [Measurement], plan: Plan?, rate: Int?) -> Text {
     if branch.stated_delay is some(stated) {
       notes.push("The delay of {branch.name} is taken as {length(stated, none)}, as --delay says.")
     }
+
+    if branch.is_inverted {
+      notes.push("The output of {branch.name} is inverted, as --invert says.")
+    }
   }
 
   if plan is some(known) {

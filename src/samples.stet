@@ -108,28 +108,37 @@ pub data Sum {
   clipped: Int = 0,  // how many samples went beyond full scale, and were held at it
 }
 
-// Adds up one part from each branch, sample by sample.
-pub fn Format.add(self, parts: [List<Sample>]) -> Sum {
+// Adds up one part from each branch, sample by sample, and subtracts those that are inverted.
+pub fn Format.add(self, parts: [List<Sample>], is_inverted: [Bool]) -> Sum {
   require parts.size > 0 and parts.all(part => part.size == parts[0].size)
+  require is_inverted.size == parts.size
   claim result.sound.size == parts[0].size
 
   // An s16 sum is exact whenever it fits, and never wraps around.
   claim if self is :s16 {
-    every at, sample in result.sound { sample == total_at(parts, at).clamp(-32768, 32767) }
+    every at, sample in result.sound {
+      sample == total_at(parts, is_inverted, at).clamp(-32768, 32767)
+    }
   }
 
   match self {
-    :s16 => add_integers(parts, parts[0].size)
-    :f32 => add_floats(parts, parts[0].size)
+    :s16 => add_integers(parts, is_inverted, parts[0].size)
+    :f32 => add_floats(parts, is_inverted, parts[0].size)
   }
 }
 
-spec fn total_at(parts: [List<Sample>], at: Int) -> Int { parts.sum(part => Int(part[at])) }
+spec fn total_at(parts: [List<Sample>], is_inverted: [Bool], at: Int) -> Int {
+  range_list(0, parts.size).sum(i => Int(parts[i][at]) * if is_inverted[i] { -1 } else { 1 })
+}
 
-fn add_integers(parts: [List<Sample>], size: Size) -> Sum {
+fn add_integers(parts: [List<Sample>], is_inverted: [Bool], size: Size) -> Sum {
   var sound = List<Sample>(), clipped = 0
   for at in 0..size {
-    total = parts.sum(part => Int(part[at]))
+    var total = 0
+    for i, part in parts {
+      total += if is_inverted[i] { -Int(part[at]) } else { Int(part[at]) }
+    }
+
     held = total.clamp(-32768, 32767)
     if held != total { clipped += 1 }
     sound.push(i32(held))
@@ -139,10 +148,14 @@ fn add_integers(parts: [List<Sample>], size: Size) -> Sum {
 }
 
 // Floats have room above full scale, so nothing is clipped. Each sum is rounded to f32 only once.
-fn add_floats(parts: [List<Sample>], size: Size) -> Sum {
+fn add_floats(parts: [List<Sample>], is_inverted: [Bool], size: Size) -> Sum {
   sound = List.filled_by(size, at => {
     var total = 0.0
-    for part in parts { total += F64(float_of(part[at])) }
+    for i, part in parts {
+      value = F64(float_of(part[at]))
+      total += if is_inverted[i] { -value } else { value }
+    }
+
     of_float(F32(total))
   })
 

@@ -26,10 +26,25 @@ test "a level ignores the sign, and a float that has blown up has none" {
 }
 
 test "only the whole sum of s16 samples is clipped" {
-  sum = Format.s16.add([[30000, 30000, -30000, 1], [30000, 30000, -30000, 2], [-30000, 0, 0, 3]])
+  sum = Format.s16.add(
+    [[30000, 30000, -30000, 1], [30000, 30000, -30000, 2], [-30000, 0, 0, 3]],
+    [false; 3],
+  )
   expect sum == Sum { sound: [30000, 32767, -32768, 6], clipped: 2 }
 }
 
 test "f32 sums may go beyond full scale" {
-  expect Format.f32.add([[of_float(0.75)], [of_float(0.5)]]) == Sum { sound: [of_float(1.25)] }
+  expect Format.f32.add([[of_float(0.75)], [of_float(0.5)]], [false; 2])
+    == Sum { sound: [of_float(1.25)] }
+}
+
+test "an inverted s16 sample is exact even at full scale, if the result fits" {
+  expect Format.s16.add([[-32768, -32768, 32767, 5], [-1, 0, -1, 7]], [true, false])
+    == Sum { sound: [32767, 32767, -32768, 2], clipped: 1 }
+}
+
+test "an inverted f32 part is subtracted, and gives no negative zero" {
+  expect Format.f32.add([[of_float(0.75), 0], [of_float(0.5), 0]], [true, false])
+    == Sum { sound: [of_float(-0.25), 0] }
+  expect Format.f32.add([[0]], [true]) == Sum { sound: [0] }
 }
