@@ -1,6 +1,6 @@
 // What a branch is, and the ways in which one can go wrong.
 import ./clicks
-import ./samples { Format }
+import ./samples { Format, Sample }
 
 // A shell command that reads raw samples and writes raw samples.
 pub data Branch { name: Text, command: Text }
@@ -39,6 +39,7 @@ pub StatedDelay is FromText {
 // What the user has said about all of the branches.
 pub data Setup {
   format: Format,
+  click: Sample,
   window: Size,       // the most samples that a branch's response to a click may take
   timeout: Duration,  // for each probe
   settle: Duration,   // the quiet spell that counts as waiting, when /proc can't tell

@@ -15,11 +15,12 @@ pub fn position(probe: Int) -> Int { first_position + probe * position_step }
 // The first of those positions that's at least `distance` after the first probe's.
 pub fn position_after(distance: Int) -> Int { position(distance.ceil_div(position_step)) }
 
-pub fn make(format: Format, at: Size, silence_after: Size) -> List<Sample> {
+pub fn make(click: Sample, at: Size, silence_after: Size) -> List<Sample> {
+  require click != 0
   claim result.size == at + 1 + silence_after and is_only_sound(result, at)
 
   var sound = List.filled(at + 1 + silence_after, i32(0))
-  sound[at] = format.click()
+  sound[at] = click
   sound
 }
 

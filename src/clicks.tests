@@ -1,7 +1,7 @@
 fn find_in(sound: [Sample]) -> Int { find(:s16, sound + List.filled(4, i32(0)), 4) }
 
 test "a click is found where it was put" (format: Format, at: u8) {
-  expect find(format, make(format, at, 8), 8) == at
+  expect find(format, make(format.click(), at, 8), 8) == at
 }
 
 test "a click is found when it's inverted, faint or among noise" {

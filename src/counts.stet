@@ -52,7 +52,7 @@ fn Counter.flush_size(self) -> Int { @need.silence_to_flush(@setup.window) }
 
 // The delay of a click that comes after all that was counted, or none if it can't be found.
 fn Counter.shift_after_probes(self) -> Int? {
-  output = @run(clicks.make(@setup.format, @longest, @flush_size()))
+  output = @run(clicks.make(@setup.click, @longest, @flush_size()))
   found_at = clicks.find(@setup.format, output, @setup.window / 4) catch _ { return none }
   found_at - @longest
 }

@@ -14,6 +14,7 @@
 //   gain=N     multiplies by N
 //   gate=N     silences each sample of N or more
 //   mute=N     silences the sample that comes after the first N
+//   boost=N    doubles the sample that comes after the first N
 //   echo=N     adds half of the sample from N before
 //   faint=N    adds a fifth of the sample from N before, which the probes allow late in the window
 //   ring=N     feeds back a fifth of its output from N before
@@ -52,6 +53,7 @@ fn filter() -> u8 {
   gain = setting("gain", 1)
   gate = setting("gate", Int.max_value())
   mute = setting("mute", -1)
+  boost = setting("boost", -1)
   echo = setting("echo", 0)
   faint = setting("faint", 0)
   ring = setting("ring", 0)
@@ -78,7 +80,8 @@ fn filter() -> u8 {
         sample + earlier(heard, echo) / 2 + earlier(heard, faint) / 5 + earlier(made, ring) / 5
       if sample != 0 { offset = stick }
       noise = offset + if seen % 7 == 0 { hiss } else { 0 }
-      passed = if sample >= gate or seen == mute { 0 } else { value * gain }
+      scale = if seen == boost { 2 * gain } else { gain }
+      passed = if sample >= gate or seen == mute { 0 } else { value * scale }
       output = passed + noise + if seen == thump_at { thump } else { 0 }
       if seen >= skip and not 0 <= seen - lose < slip_count { line.push(output) }
       if seen == stutter { line.grow_by(slip_count, output) }

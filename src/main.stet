@@ -11,7 +11,7 @@ import ./pipes
 import ./plans
 import ./probes { Measurement }
 import ./report
-import ./samples { Format }
+import ./samples { ClickLevel, Format }
 
 // Exit codes.
 const branch_failed: u8 = 1
@@ -29,19 +29,23 @@ type Action =
 Action is cli.Cli
 
 data Options {
-  format: Format = :s16,     // little-endian 16-bit integers or 32-bit floats
-  rate: Rate?,               // samples per second, to show delays in milliseconds too
+  format: Format = :s16,  // little-endian 16-bit integers or 32-bit floats
+  rate: Rate?,  // samples per second, to show delays in milliseconds too
   delay: List<StatedDelay>,  // line this branch up by this delay, whatever the probes find
-  invert: List<Text>,        // subtract this branch instead of adding it
-  probes: ProbeCount = 5,    // how many clicks to send through each branch
-  window: Window = 32768,    // how many samples of silence follow each click
-  timeout: Timeout = 30s,    // how long each probe may take
+  invert: List<Text>,  // subtract this branch instead of adding it
+  level: ClickLevel?,  // each click's size in dB of full scale, in place of half of full scale
+  probes: ProbeCount = 5,  // how many clicks to send through each branch
+  window: Window = 32768,  // how many samples of silence follow each click
+  timeout: Timeout = 30s,  // how long each probe may take
   // how long a quiet branch gets to answer, if Linux can't tell that it waits for input
   settle: Timeout = 100ms,
 }
 
 Options is cli.Cli {
-  format as "--format", delay as "--delay NAME=SAMPLES", invert as "--invert NAME"
+  format as "--format",
+  delay as "--delay NAME=SAMPLES",
+  invert as "--invert NAME",
+  level as "--level DB"
 }
 
 type Branches = List<Branch>
@@ -55,7 +59,13 @@ type Rate = Int where it >= 1
 type Timeout = Duration where it > 0s, "must be more than 0s"
 
 fn Options.setup(self) -> Setup {
-  Setup { format: @format, window: @window, timeout: @timeout, settle: @settle }
+  Setup {
+    format: @format,
+    click: @format.click(@level),
+    window: @window,
+    timeout: @timeout,
+    settle: @settle,
+  }
 }
 
 fn check_names(option: LogLine, names: [Text], all: [Branch]) {

@@ -816,3 +816,34 @@ test "--invert has to name a branch, and only once" with scenarios {
     expect result.exit_code == 2 and result.stderr.contains("--invert names {problem}")
   })
 }
+
+test "--level sets the size of the click" with scenarios {
+  with_filters(main, () => {
+    expect run_command("measure --window 16 --level -24 a=gate=2069").exit_code == 0
+    expect run_command("measure --window 16 --level -24 a=gate=2068").exit_code == 1
+  })
+}
+
+test "any one probe that reaches full scale gets the branch's last note" with scenarios {
+  with_filters(main, () => {
+    loud = each("gain=-2", "gain=-1 boost=4096", "gain=-1 boost=35772")
+    arguments = "--window 16 --invert b a=gain=1 b='{loud}'"
+    notes = """
+
+
+      The output of b is inverted, as --invert says.
+      The click reached full scale in b: try a lower --level.
+      Overall
+      """
+    result = run_command("measure {arguments}")
+    expect result.exit_code == 0 and result.stdout.contains(notes)
+    expect not run_command("measure --level -7 {arguments}").stdout.contains("full scale")
+  })
+}
+
+test "--level is a whole number from -60 to -1" with scenarios {
+  with_filters(main, () => {
+    (level, exit_code) = each(("-61", 2), ("-60", 0), ("-1", 0), ("0", 2), ("6", 2), ("-6.5", 2))
+    expect run_command("measure --window 16 --level {level} a=gain=1").exit_code == exit_code
+  })
+}

@@ -15,6 +15,7 @@ pub data Measurement {
   longest_run: Int = 0,           // the most input that any run was given
   noise: Level = 0,               // the loudest that it gets when it's given only silence
   outlasts_window: Bool = false,  // whether a probe heard more than that after the window
+  reaches_limit: Bool = false,    // whether a probe's output may have been clipped
   stated_delay: Int? = none,
   is_inverted: Bool = false,  // whether the user wants it subtracted
 }
@@ -123,9 +124,10 @@ fn measure(branch: Branch, setup: Setup, probe_count: Size, stated_delay: Int?) 
 
   need = needs.measure(branch, setup)
   var shifts = List<Int?>(), surpluses = List<Int>(), longest_probe = 0, late_level: Level = 0
+  var reaches_limit = false
   for probe in 0..probe_count {
     sent_at = clicks.position(probe)
-    input = clicks.make(setup.format, sent_at, need.silence_to_flush(setup.window))
+    input = clicks.make(setup.click, sent_at, need.silence_to_flush(setup.window))
     output = run_to_end(branch, setup, input)
     shift = some(clicks.find(setup.format, output, setup.window / 4) - sent_at) catch reason {
       if stated_delay is none or reason is :blown_up {
@@ -140,6 +142,7 @@ fn measure(branch: Branch, setup: Setup, probe_count: Size, stated_delay: Int?) 
     longest_probe = max(longest_probe, input.size)
     after_window = output[min(sent_at + 1 + setup.window, output.size)..]
     late_level = max(late_level, setup.format.loudest(after_window))
+    reaches_limit = reaches_limit or setup.format.reaches_limit(output)
   }
 
   (noise, silence_size, silent_surplus) = listen_to_silence(branch, setup, need)
@@ -154,6 +157,7 @@ fn measure(branch: Branch, setup: Setup, probe_count: Size, stated_delay: Int?) 
     longest_run,
     noise,
     outlasts_window,
+    reaches_limit,
     stated_delay,
   }
 }

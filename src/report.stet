@@ -32,6 +32,10 @@ pub fn text(all: [Measurement], plan: Plan?, rate: Int?) -> Text {
     if branch.is_inverted {
       notes.push("The output of {branch.name} is inverted, as --invert says.")
     }
+
+    if branch.reaches_limit {
+      notes.push("The click reached full scale in {branch.name}: try a lower --level.")
+    }
   }
 
   if plan is some(known) {

@@ -25,12 +25,21 @@ pub fn of_float(value: F32) -> Sample {
   if value == 0.0 { 0 } else { i32.wrap(value.bits()) }
 }
 
-// Half of full scale, which leaves a filter room for some gain.
-pub fn Format.click(self) -> Sample {
+// In dB of full scale.
+pub type ClickLevel = Int where -60 <= it <= -1
+
+// With no level, it's half of full scale, which leaves a filter room for some gain.
+pub fn Format.click(self, level: ClickLevel? = none) -> Sample {
+  size = level.map(decibels => F64(10).pow(F64(decibels) / 20.0)) else 0.5
   match self {
-    :s16 => 16384
-    :f32 => of_float(0.5)
+    :s16 => i32((size * F64(@full_scale)).round().to_int() else panic("it's under full scale"))
+    :f32 => of_float(F32(size))
   }
+}
+
+// Whether the sound may have been clipped. Floats have room above full scale.
+pub fn Format.reaches_limit(self, sound: [Sample]) -> Bool {
+  self is :s16 and sound.any(sample => sample == -32768 or sample == 32767)
 }
 
 // Returns none for a float that isn't a number, or is far too large to be sound.

@@ -48,3 +48,15 @@ test "an inverted f32 part is subtracted, and gives no negative zero" {
     == Sum { sound: [of_float(-0.25), 0] }
   expect Format.f32.add([[0]], [true]) == Sum { sound: [0] }
 }
+
+test "a click is the nearest sample to its level" {
+  expect Format.s16.click() == 16384 and Format.f32.click() == of_float(0.5)
+  expect Format.s16.click(-1) == 29205 and Format.s16.click(-24) == 2068
+  expect Format.s16.click(-60) == 33 and Format.f32.click(-60) == of_float(0.001)
+}
+
+test "only the two ends of s16 count as reaching a limit" {
+  expect Format.s16.reaches_limit([0, 32767]) and Format.s16.reaches_limit([-32768, 0])
+  expect not Format.s16.reaches_limit([32766, -32767])
+  expect not Format.f32.reaches_limit([32767, -32768, of_float(1.0), of_float(32767.0)])
+}

@@ -1,0 +1,15 @@
+#!/bin/sh
+# Records the clicks that real branches are sent.
+set -eu
+. "$(dirname "$0")/helpers.sh"
+
+# This branch loses a sample after the last probe's click, so the mix sends it a sixth.
+lose='dd bs=2 count=36000 iflag=fullblock status=none; head -c 2 > /dev/null; cat'
+expect_exit 3 "$PROGRAM" mix --level -24 a="tee -a heard | { $lose; }" < /dev/null
+od -An -v -td2 -w2 heard | grep -v ' 0$' | uniq -c > clicks
+expect_line clicks '^ +6 +2068$'
+[ "$(wc -l < clicks)" = 1 ]
+
+expect_exit 0 "$PROGRAM" measure --format f32 --level -20 a='tee -a floats'
+od -An -v -tf4 -w4 floats | grep -v ' 0$' | uniq -c > clicks
+expect_line clicks '^ +5 +0.1$'
