@@ -25,6 +25,14 @@ pub fn of_float(value: F32) -> Sample {
   if value == 0.0 { 0 } else { i32.wrap(value.bits()) }
 }
 
+// Only values in the same format can be compared.
+pub fn Format.value(self, sample: Sample) -> F64 {
+  match self {
+    :s16 => F64(sample)
+    :f32 => F64(float_of(sample))
+  }
+}
+
 // In dB of full scale.
 pub type ClickLevel = Int where -60 <= it <= -1
 

@@ -1,0 +1,122 @@
+// Works out each branch's gain at a range of pitches, and how much of it is lost in their sum.
+import ./clicks
+import ./phasors { Phasor }
+import ./samples { Format, Sample }
+
+pub const lowest_hz = 125
+const highest_hz = 20_000
+const pitches_per_octave = 24.0
+
+// A pitch doesn't count if the branches come to less than this many dB, even in phase.
+const quietest_counted = -30.0
+
+// A figure as it's printed, which is also how losses are compared.
+pub type Decibels = Decimal(1)
+
+// How one branch goes into the mix: the delay that it's lined up by, and its sign.
+pub data Setting { delay: Int, is_inverted: Bool = false }
+
+// `gains` has an item for each branch, as it comes out of its pipe.
+pub type Pitch { pub readonly hz: Int, rate: Int, gains: List<Phasor>, in_phase: F64 }
+
+pub fn Pitch.new(hz: Int, rate: Int, take gains: List<Phasor>) -> Pitch {
+  Pitch { hz, rate, in_phase: gains.sum(gain => gain.magnitude()), gains }
+}
+
+pub fn frequencies(rate: Int) -> List<Int> {
+  var all = List<Int>()
+  loop {
+    exact = F64(lowest_hz) * (F64(all.size) / pitches_per_octave).exp2()
+    hz = exact.round().to_int() else panic("the pitches stop at {highest_hz} Hz")
+    if hz > highest_hz or 2 * hz >= rate { return all }
+    all.push(hz)
+  }
+}
+
+// `outputs` has all that each branch wrote in the first probe, which sent it this click.
+pub fn analyze(outputs: [List<Sample>], format: Format, click: Sample, rate: Int) -> List<Pitch> {
+  all_hz = frequencies(rate)
+  spectra = outputs.map(output => spectrum(output, format, all_hz, rate))
+  scale = 1.0 / format.value(click)
+  List.filled_by(
+    all_hz.size,
+    k => Pitch(all_hz[k], rate, spectra.map(sums => sums[k].scaled(scale))),
+  )
+}
+
+// The Fourier transform at each frequency, with time counted from the click. It goes by Horner's
+// rule, which leaves each total as seen from the last sample that it took in.
+fn spectrum(output: [Sample], format: Format, all_hz: [Int], rate: Int) -> List<Phasor> {
+  var totals = List.filled(all_hz.size, Phasor {})
+  first = output.find_where(sample => sample != 0) else return totals
+  last = output.find_last_where(sample => sample != 0) else panic("there's a first")
+  steps = all_hz.map(hz => phasors.advance(1, hz, rate))
+  for sample in output[first..last + 1] {
+    value = Phasor { real: format.value(sample) }
+    for k, step in steps { totals[k] = totals[k].times(step).plus(value) }
+  }
+
+  for k, hz in all_hz {
+    totals[k] = totals[k].times(phasors.advance(clicks.position(0) - last, hz, rate))
+  }
+
+  totals
+}
+
+fn exact_decibels(ratio: F64) -> F64 { 20.0 * ratio.log10() }
+
+fn decibels(ratio: F64) -> Decibels {
+  Decibels.units((10.0 * exact_decibels(ratio)).round().to_int_clamped(-999, 999))
+}
+
+// What a branch adds to the mix. Its padding is the overall delay less its own, and the overall
+// delay is left out, since it turns every branch alike.
+fn Pitch.part(self, branch: Int, setting: Setting) -> Phasor {
+  moved = @gains[branch].times(phasors.advance(setting.delay, @hz, @rate))
+  if setting.is_inverted { moved.scaled(-1.0) } else { moved }
+}
+
+fn Pitch.mixed(self, settings: [Setting]) -> F64 {
+  require settings.size == @gains.size
+
+  var total = Phasor {}
+  for branch, setting in settings { total = total.plus(@part(branch, setting)) }
+  total.magnitude()
+}
+
+pub fn Pitch.branch_gains(self) -> List<Decibels> { @gains.map(gain => decibels(gain.magnitude())) }
+
+pub fn Pitch.sum(self, settings: [Setting]) -> Decibels { decibels(@mixed(settings)) }
+
+pub fn Pitch.counts(self) -> Bool { exact_decibels(@in_phase) >= quietest_counted }
+
+// How far the sum falls short of the branches added in phase.
+pub fn Pitch.loss(self, settings: [Setting]) -> Decibels { decibels(@in_phase / @mixed(settings)) }
+
+pub data Worst { loss: Decibels, hz: Int }
+
+// Of pitches that tie, this gives the first.
+pub fn worst(pitches: [Pitch], settings: [Setting]) -> Worst? {
+  claim (result is not none) == any pitch in pitches { pitch.counts() }
+  claim if result is some(found) {
+    every pitch in pitches {
+      if pitch.counts() { pitch.loss(settings) <= found.loss }
+    }
+  }
+
+  claim if result is some(found) {
+    any pitch in pitches {
+      pitch.counts() and pitch.hz == found.hz and pitch.loss(settings) == found.loss
+    }
+  }
+
+  var found: Worst? = none
+  for pitch in pitches {
+    if not pitch.counts() { continue }
+    loss = pitch.loss(settings)
+    if found is some(earlier) and earlier.loss >= loss { continue }
+    found = Worst { loss, hz: pitch.hz }
+  }
+
+  found
+}
