@@ -1,16 +1,19 @@
 // bands measure NAME=COMMAND...
 // bands mix NAME=COMMAND... < IN > OUT
+// bands response --rate N NAME=COMMAND...
 import cli
 import io
 import system
 import unix
 import ./branches { Branch, BranchError, Setup, StatedDelay }
+import ./clicks
 import ./counts
 import ./mixer
 import ./pipes
 import ./plans
 import ./probes { Measurement }
 import ./report
+import ./responses { Setting }
 import ./samples { ClickLevel, Format }
 
 // Exit codes.
@@ -25,12 +28,13 @@ const output_closed: u8 = 141  // as if by SIGPIPE
 type Action =
   | measure(branches: Branches, Options)  // report each branch's delay
   | mix(branches: Branches, Options)  // measure them, then mix standard input to standard output
+  | response(branches: Branches, Options)  // measure them, then show at which pitches they cancel
 
 Action is cli.Cli
 
 data Options {
   format: Format = :s16,  // little-endian 16-bit integers or 32-bit floats
-  rate: Rate?,  // samples per second, to show delays in milliseconds too
+  rate: Rate?,  // samples per second, for a response or to show milliseconds too
   delay: List<StatedDelay>,  // line this branch up by this delay, whatever the probes find
   invert: List<Text>,  // subtract this branch instead of adding it
   level: ClickLevel?,  // each click's size in dB of full scale, in place of half of full scale
@@ -68,6 +72,12 @@ fn Options.setup(self) -> Setup {
   }
 }
 
+fn Options.rate_for_response(self) -> Int {
+  too_low = 2 * responses.lowest_hz
+  if @rate is some(rate) and rate > too_low { return rate }
+  fail cli.invalid("bands", "response needs a --rate over {too_low}")
+}
+
 fn check_names(option: LogLine, names: [Text], all: [Branch]) {
   for name in names {
     if not all.any(branch => branch.name == name) {
@@ -90,7 +100,11 @@ fn Options.check(self, all: [Branch]) {
   }
 }
 
-fn take_measurements(all: [Branch], options: Options) -> List<Measurement> {
+fn take_measurements(
+  all: [Branch],
+  options: Options,
+  keeps_response: Bool = false,
+) -> List<Measurement> {
   claim before probes.measure_all(_, _, count, _, _) { count == options.probes }
 
   // The rig never picks a delay. A branch only has a stated one if --delay gave it.
@@ -108,7 +122,8 @@ fn take_measurements(all: [Branch], options: Options) -> List<Measurement> {
   }
 
   options.check(all)
-  probes.measure_all(all, options.setup(), options.probes, options.delay, options.invert)
+  setup = Setup { ..options.setup(), keeps_response }
+  probes.measure_all(all, setup, options.probes, options.delay, options.invert)
 }
 
 fn measure(all: [Branch], options: Options) -> u8 {
@@ -116,6 +131,33 @@ fn measure(all: [Branch], options: Options) -> u8 {
   plan = plans.make(measured)
   io.write_stdout(report.text(measured, plan, options.rate) + "\n")
   if plan is none { delay_varies } else { 0 }
+}
+
+fn response(all: [Branch], options: Options) -> u8 {
+  rate = options.rate_for_response()
+  measured = take_measurements(all, options, keeps_response: true)
+  planned = plans.make(measured)
+  io.write_stdout(report.text(measured, planned, rate) + "\n")
+  if measured.first_where(branch => clicks.steady_shift(branch.shifts) is none) is some(unsteady) {
+    io.write_stdout("There's no response, since {unsteady.name} has no steady delay.\n")
+    return delay_varies
+  }
+
+  plan = planned else panic("every delay is steady")
+  settings = List.filled_by(all.size, i => Setting {
+    delay: plan.shifts[i],
+    is_inverted: measured[i].is_inverted,
+  })
+
+  pitches = responses.analyze(
+    measured.map(branch => branch.response[..]),
+    options.format,
+    options.setup().click,
+    rate,
+  )
+  names = all.map(branch => branch.name)
+  io.write_stdout("\n" + report.response(names, pitches, settings))
+  0
 }
 
 fn mix(all: [Branch], options: Options) -> u8 {
@@ -166,6 +208,7 @@ fn run(action: Action) -> u8 {
   match action {
     :measure(all, options) => measure(all, options)
     :mix(all, options) => mix(all, options)
+    :response(all, options) => response(all, options)
   }
 }
 

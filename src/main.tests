@@ -1,4 +1,5 @@
 // These tests run the real main on a simulated machine. The scripts in test/ use real processes.
+import math { tau }
 import server/scenarios { CommandResult, becomes_true, run_command, start_command }
 import ./fake_filter { from_bytes, to_bytes, with_filters }
 
@@ -812,7 +813,8 @@ test "--invert has to name a branch, and only once" with scenarios {
   with_filters(main, () => {
     (options, problem) =
       each(("--invert b", "b, which isn't a branch"), ("--invert a --invert a", "a twice"))
-    result = run_command("{each("measure", "mix")} {options} a=gain=1", input: "")
+    result =
+      run_command("{each("measure", "mix", "response --rate 1000")} {options} a=gain=1", input: "")
     expect result.exit_code == 2 and result.stderr.contains("--invert names {problem}")
   })
 }
@@ -845,5 +847,140 @@ test "--level is a whole number from -60 to -1" with scenarios {
   with_filters(main, () => {
     (level, exit_code) = each(("-61", 2), ("-60", 0), ("-1", 0), ("0", 2), ("6", 2), ("-6.5", 2))
     expect run_command("measure --window 16 --level {level} a=gain=1").exit_code == exit_code
+  })
+}
+
+// Uses few and short probes, as `run_mix` does.
+fn run_response(arguments: Str, rate: Int = 1000, window: Int = 600) -> CommandResult {
+  run_command("response --probes 2 --rate {rate} --window {window} {arguments}")
+}
+
+test "a response follows the report, and its worst loss may be at a pitch with no row"
+    with scenarios {
+  with_filters(main, () => {
+    expected = """
+      branch  delay  input needed  padding
+      dry         0       about 1        3
+      late        2       about 1        0
+
+      The delay of late is taken as 3 samples, as --delay says.
+      Overall delay: 3 samples (3.00 ms), set by late.
+      With the wait for input: at least 3 samples (3.00 ms), set by late.
+
+       Hz  dry  late   sum  loss
+      125  0.0   0.0   5.3   0.7
+      157  0.0   0.0   4.9   1.1
+      198  0.0   0.0   4.2   1.8
+      250  0.0   0.0   3.0   3.0
+      315  0.0   0.0   0.8   5.2
+      397  0.0   0.0  -3.9  10.0
+
+      Worst loss: 27.1 dB at 486 Hz.
+
+      """
+    expect run_response("--delay late=3 dry=gain=1 late=prepend=2")
+      == CommandResult { stdout: expected }
+  })
+}
+
+test "a response needs a rate over 250, which is checked before any branch runs" with scenarios {
+  with_filters(main, () => {
+    expect run_command("response {each("", "--rate 250")} a=code=3") == CommandResult {
+      exit_code: 2,
+      stderr: "bands: response needs a --rate over 250 (see --help)\n",
+    }
+
+    expect run_response("a=gain=1", rate: 251).stdout
+      .ends_with(" Hz    a  sum  loss\n125  0.0  0.0   0.0\n\nWorst loss: 0.0 dB at 125 Hz.\n")
+  })
+}
+
+test "a gain comes from the first probe, whatever the click's level" with scenarios {
+  with_filters(main, () => {
+    result = run_response("--level {each(-7, -60)} a=boost=4096 b=boost=12015")
+    expect result.stdout.contains("\n125  6.0  0.0  9.5   0.0\n")
+  })
+}
+
+test "there's no response without steady delays, even with --delay" with scenarios {
+  with_filters(main, () => {
+    arguments = each(
+      "a=gain=1 b=lose=5000 c=lose=5000",
+      "--delay b=0 a=gain=1 b=lose=5000",
+      "--delay b=0 a=gain=1 b=mute=12015",
+      "--delay b=0 b=gain=0 c=lose=5000",
+    )
+    measured = run_command("measure --probes 2 --rate 1000 --window 600 {arguments}").stdout
+    expect run_response(arguments) == CommandResult {
+      exit_code: 3,
+      stdout: measured + "There's no response, since b has no steady delay.\n",
+    }
+  })
+}
+
+test "a branch that fails a measurement fails a response in the same way" with scenarios {
+  with_filters(main, () => {
+    arguments = "--rate 1000 --window 16 a=gain=1 b={each("gain=0", "code=3")}"
+    result = run_command("response {arguments}")
+    expect result.exit_code == 1 and result == run_command("measure {arguments}")
+  })
+}
+
+type LinearKind = delay | prepend | prefill | skip
+
+data Linear { kind: LinearKind, samples: u8, block: u8, echo: u8, stated: i8?, is_inverted: Bool }
+
+fn linear_branches(all: [Linear]) -> Text {
+  var words = ""
+  for i, branch in all {
+    words.add(
+      " b{i}='{branch.kind.name}={branch.samples} block={Int(branch.block) + 1} echo={branch.echo}'"
+    )
+  }
+
+  words
+}
+
+fn linear_options(all: [Linear]) -> Text {
+  var words = ""
+  for i, branch in all {
+    if branch.stated is some(delay) { words.add(" --delay b{i}={delay}") }
+    if branch.is_inverted { words.add(" --invert b{i}") }
+  }
+
+  words
+}
+
+// The gain in dB at a rate of 1,000, if `sound` is what became of a click of 1,000.
+fn gain_of(sound: [Int], hz: F64) -> F64 {
+  var real = 0.0, imaginary = 0.0
+  for at, sample in sound {
+    real += F64(sample) * (tau * hz * F64(at) / 1000.0).cos()
+    imaginary += F64(sample) * (tau * hz * F64(at) / 1000.0).sin()
+  }
+
+  max(20.0 * (real.hypot(imaginary) / 1000.0).log10(), -99.9)
+}
+
+test "the sum is what a mix really gives with the same options" (
+  first: Linear,
+  second: Linear,
+  third: Linear?,
+) with scenarios {
+  set_time_limit(120s)
+
+  all = [some(first), some(second), third].filter_map(branch => branch)
+  arguments = linear_options(all) + linear_branches(all)
+  with_filters(main, () => {
+    mixed = run_mix(arguments, to_bytes(List.filled(300, 0) + [1000]))
+    expect mixed.exit_code == 0
+
+    printed = run_response(arguments).stdout
+    rows = printed.split_text("\n\n").list()[2].lines()
+    expect rows.size == 7
+    for row in rows[1..] {
+      cells = row.words().map(cell => cell.to_float() else panic("each cell is a number"))
+      expect (cells[all.size + 1] - gain_of(mixed.sound, cells[0])).abs() < 0.0501
+    }
   })
 }

@@ -16,6 +16,7 @@ pub data Measurement {
   noise: Level = 0,               // the loudest that it gets when it's given only silence
   outlasts_window: Bool = false,  // whether a probe heard more than that after the window
   reaches_limit: Bool = false,    // whether a probe's output may have been clipped
+  response: List<Sample> = [],    // the first probe's output, if the setup asks for it
   stated_delay: Int? = none,
   is_inverted: Bool = false,  // whether the user wants it subtracted
 }
@@ -124,7 +125,7 @@ fn measure(branch: Branch, setup: Setup, probe_count: Size, stated_delay: Int?) 
 
   need = needs.measure(branch, setup)
   var shifts = List<Int?>(), surpluses = List<Int>(), longest_probe = 0, late_level: Level = 0
-  var reaches_limit = false
+  var reaches_limit = false, response = List<Sample>()
   for probe in 0..probe_count {
     sent_at = clicks.position(probe)
     input = clicks.make(setup.click, sent_at, need.silence_to_flush(setup.window))
@@ -143,6 +144,7 @@ fn measure(branch: Branch, setup: Setup, probe_count: Size, stated_delay: Int?) 
     after_window = output[min(sent_at + 1 + setup.window, output.size)..]
     late_level = max(late_level, setup.format.loudest(after_window))
     reaches_limit = reaches_limit or setup.format.reaches_limit(output)
+    if probe == 0 and setup.keeps_response { response = output }
   }
 
   (noise, silence_size, silent_surplus) = listen_to_silence(branch, setup, need)
@@ -158,6 +160,7 @@ fn measure(branch: Branch, setup: Setup, probe_count: Size, stated_delay: Int?) 
     noise,
     outlasts_window,
     reaches_limit,
+    response,
     stated_delay,
   }
 }

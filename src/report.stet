@@ -5,7 +5,10 @@ import ./mixer { Outcome }
 import ./needs { Need }
 import ./plans { Plan }
 import ./probes { Measurement }
+import ./responses { Pitch, Setting }
 import ./tails { Ending }
+
+const pitches_per_row = 8
 
 // `rate` is in samples per second. The last line has no line break.
 pub fn text(all: [Measurement], plan: Plan?, rate: Int?) -> Text {
@@ -52,6 +55,21 @@ pub fn text(all: [Measurement], plan: Plan?, rate: Int?) -> Text {
   }
 
   unicode.format_table(rows, [:left, :right, :right, :right]) + "\n" + notes.join("\n")
+}
+
+// Each line ends with a line break.
+pub fn response(names: [Text], pitches: [Pitch], settings: [Setting]) -> Text {
+  var rows: List<List<Text>> = [["Hz"] + names + ["sum", "loss"]]
+  for k in 0..pitches.size by pitches_per_row {
+    pitch = pitches[k]
+    gains = pitch.branch_gains().map(gain => "{gain}")
+    loss = if pitch.counts() { "{pitch.loss(settings)}" } else { "-" }
+    rows.push(["{pitch.hz}"] + gains + ["{pitch.sum(settings)}", loss])
+  }
+
+  lines = unicode.format_table(rows, List.filled(rows[0].size, unicode.Align.right))
+  worst = responses.worst(pitches, settings) else return lines
+  "{lines}\nWorst loss: {worst.loss} dB at {worst.hz} Hz.\n"
 }
 
 pub fn warnings(outcome: Outcome) -> List<Text> {

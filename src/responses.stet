@@ -34,7 +34,7 @@ pub fn frequencies(rate: Int) -> List<Int> {
 }
 
 // `outputs` has all that each branch wrote in the first probe, which sent it this click.
-pub fn analyze(outputs: [List<Sample>], format: Format, click: Sample, rate: Int) -> List<Pitch> {
+pub fn analyze(outputs: [[Sample]], format: Format, click: Sample, rate: Int) -> List<Pitch> {
   all_hz = frequencies(rate)
   spectra = outputs.map(output => spectrum(output, format, all_hz, rate))
   scale = 1.0 / format.value(click)

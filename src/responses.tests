@@ -3,7 +3,7 @@ import math { tau }
 // Each branch answers the click, of 16,384, with these samples.
 fn pitches_of(answers: [List<Sample>], rate: Int = 1000) -> List<Pitch> {
   outputs = answers.map(answer => List.filled(clicks.position(0), i32(0)) + answer)
-  analyze(outputs, :s16, 16384, rate)
+  analyze(outputs.map(output => output[..]), :s16, 16384, rate)
 }
 
 const plain = Setting { delay: 0 }
