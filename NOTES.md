@@ -1,10 +1,10 @@
 # Notes
 
 ## Open questions
-- **May `--delay` be longer than `--window`, if that's what the probes found?** A branch that both writes
-  silence first and has a delay line can measure longer than the window. Advice lists every delay, and
-  that one would be refused, while any shorter one would cut off the branch's end. So to keep rules 2
-  and 10, `response` gives no advice then. A larger `--window` brings it back.
+- **May `--delay` be longer than `--window`, if that's what the probes found?** A branch can measure longer
+  if it skips its first samples, or both writes silence first and has a delay line. Advice lists every
+  delay, and that one would be refused, while a shorter one could cut off the branch's end. So to keep
+  rules 2 and 10, `response` gives no advice then. A larger `--window` brings it back.
 
 ## What must always hold
 1. Branches that only delay my sound line up to the exact sample.

@@ -5,6 +5,7 @@ import cli
 import io
 import system
 import unix
+import ./advice
 import ./branches { Branch, BranchError, Setup, StatedDelay }
 import ./clicks
 import ./counts
@@ -157,6 +158,14 @@ fn response(all: [Branch], options: Options) -> u8 {
   )
   names = all.map(branch => branch.name)
   io.write_stdout("\n" + report.response(names, pitches, settings))
+
+  // Advice lists every delay. One that's longer than the window can't be stated, and a shorter one
+  // in its place could cut off that branch's end.
+  fits = measured.all(branch => branch.found_shifts()[0].abs() <= options.window)
+  if fits and advice.find(pitches, settings, rate, options.window) is some(advised) {
+    io.write_stdout(report.advice_line(names, advised) + "\n")
+  }
+
   0
 }
 

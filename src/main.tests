@@ -876,6 +876,7 @@ test "a response follows the report, and its worst loss may be at a pitch with n
       397  0.0   0.0  -3.9  10.0
 
       Worst loss: 27.1 dB at 486 Hz.
+      For a worst loss of 0.0 dB, use: --delay dry=0 --delay late=2
 
       """
     expect run_response("--delay late=3 dry=gain=1 late=prepend=2")
@@ -982,5 +983,49 @@ test "the sum is what a mix really gives with the same options" (
       cells = row.words().map(cell => cell.to_float() else panic("each cell is a number"))
       expect (cells[all.size + 1] - gain_of(mixed.sound, cells[0])).abs() < 0.0501
     }
+  })
+}
+
+// The loss that a response's last line promises, and the options that it advises.
+fn advice_in(printed: Str) -> (Text, Text)? {
+  line = try printed.lines().last()
+  (loss, options) = (try line.strip_prefix("For a worst loss of ")).cut_text(" dB, use: ")
+  (loss, try options)
+}
+
+test "advice is accepted, and gives the loss that it promised" (
+  first: Linear,
+  second: Linear,
+  third: Linear?,
+) with scenarios {
+  set_time_limit(120s)
+
+  all = [some(first), some(second), third].filter_map(branch => branch)
+  branches = linear_branches(all)
+  with_filters(main, () => {
+    result = run_response(linear_options(all) + branches, rate: 16000)
+    expect result.exit_code == 0
+    (loss, options) = advice_in(result.stdout) else return
+    expect run_response(options + branches, rate: 16000).stdout.contains("Worst loss: {loss} dB")
+    expect run_mix(options + branches, to_bytes([1])).exit_code == 0
+  })
+}
+
+test "advice lists the delays and then the inversions, in a form that a shell accepts"
+    with scenarios {
+  with_filters(main, () => {
+    branches = `-- höhe=gain=1 -x=gain=-1 "a;b=delay=2 gain=-1"`
+    advised = `--delay höhe=0 --delay=-x=0 --delay 'a;b'=2 --invert=-x --invert 'a;b'`
+    expect advice_in(run_response("--invert=-x {branches}").stdout) == ("0.0", advised)
+    expect run_response("{advised} {branches}").stdout.ends_with("Worst loss: 0.0 dB at 125 Hz.\n")
+  })
+}
+
+test "there's no advice if a delay is too long to be stated" with scenarios {
+  with_filters(main, () => {
+    long = "long='{each("prepend=400 delay=203", "skip=603")}'"
+    branches = each("{long} b=gain=-1", "b=gain=-1 {long}")
+    expect run_response(branches).stdout.ends_with("Worst loss: 99.9 dB at 125 Hz.\n")
+    expect advice_in(run_response(branches, window: 603).stdout) is some(("0.0", _))
   })
 }

@@ -1,5 +1,7 @@
 // Words the measurements for the user.
+import shlex
 import unicode
+import ./advice { Advice }
 import ./clicks
 import ./mixer { Outcome }
 import ./needs { Need }
@@ -9,6 +11,9 @@ import ./responses { Pitch, Setting }
 import ./tails { Ending }
 
 const pitches_per_row = 8
+
+// A name needs quotes only if it has one of these. `shlex.quote` would add them for an accent too.
+const shell_marks = ascii_set("!\"#$&'()*;<>?[\\]^`\{|}~")
 
 // `rate` is in samples per second. The last line has no line break.
 pub fn text(all: [Measurement], plan: Plan?, rate: Int?) -> Text {
@@ -70,6 +75,22 @@ pub fn response(names: [Text], pitches: [Pitch], settings: [Setting]) -> Text {
   lines = unicode.format_table(rows, List.filled(rows[0].size, unicode.Align.right))
   worst = responses.worst(pitches, settings) else return lines
   "{lines}\nWorst loss: {worst.loss} dB at {worst.hz} Hz.\n"
+}
+
+pub fn advice_line(names: [Text], advised: Advice) -> Text {
+  var delays = List<Text>(), inversions = List<Text>()
+  for branch, setting in advised.settings {
+    delays.push("{option_for("--delay", names[branch])}={setting.delay}")
+    if setting.is_inverted { inversions.push(option_for("--invert", names[branch])) }
+  }
+
+  "For a worst loss of {advised.loss} dB, use: {(delays + inversions).join(" ")}"
+}
+
+// As it has to be typed in a shell. A name that starts with a dash would be taken for an option.
+fn option_for(option: Str, name: Str) -> Text {
+  word = if name.find_in(shell_marks) is none { Text(name) } else { shlex.quote(name) }
+  "{option}{if name.starts_with("-") { "=" } else { " " }}{word}"
 }
 
 pub fn warnings(outcome: Outcome) -> List<Text> {

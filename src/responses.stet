@@ -16,6 +16,10 @@ pub type Decibels = Decimal(1)
 // How one branch goes into the mix: the delay that it's lined up by, and its sign.
 pub data Setting { delay: Int, is_inverted: Bool = false }
 
+pub fn Setting.moved(self, samples: Int, flips: Bool) -> Setting {
+  Setting { delay: @delay + samples, is_inverted: @is_inverted != flips }
+}
+
 // `gains` has an item for each branch, as it comes out of its pipe.
 pub type Pitch { pub readonly hz: Int, rate: Int, gains: List<Phasor>, in_phase: F64 }
 

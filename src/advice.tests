@@ -1,0 +1,74 @@
+import ./clicks
+
+// Each branch answers a click of 100 with these samples.
+fn pitches_of(answers: [List<i8>], rate: Int) -> List<Pitch> {
+  lead = List.filled(clicks.position(0), i32(0))
+  outputs = answers.map(answer => lead + answer.map(sample => i32(sample)))
+  responses.analyze(outputs.map(output => output[..]), :s16, 100, rate)
+}
+
+fn at(delay: Int, is_inverted: Bool = false) -> Setting { Setting { delay, is_inverted } }
+
+test "a branch may move by 10 ms either way, and no more" {
+  current = [at(0), at(each(10, -10))]
+  expect find(pitches_of([[100], [100]], 1000), current, 1000, 100)
+    == Advice { settings: [at(0), at(0)], loss: 0.0 }
+  expect find(pitches_of([[100], [100]], 999), current, 999, 100)?.loss != 0.0
+}
+
+test "no delay is advised that's longer than the window" {
+  pitches = pitches_of([[100], List.filled(17, i8(0)) + [100]], 1000)
+  expect find(pitches, [at(0), at(15)], 1000, 17) == Advice { settings: [at(0), at(17)], loss: 0.0 }
+  expect find(pitches, [at(0), at(15)], 1000, 16) is some(found) and found.settings[1].delay <= 16
+}
+
+test "the first branch keeps its sign, even if it's the odd one out" {
+  expect find(pitches_of([[100], [100]], 1000), [at(3, true), at(3)], 1000, 100)
+    == Advice { settings: [at(3, true), at(3, true)], loss: 0.0 }
+}
+
+test "advice has to gain 1.0 dB as printed" {
+  // These lose 0.956 dB and 0.948 dB.
+  expect find(pitches_of([[91], [-5]], 1000), [at(0), at(0)], 1000, 100)?.loss == 0.0
+  expect find(pitches_of([[110], [-6]], 1000), [at(0), at(0)], 1000, 100) is none
+}
+
+test "there's no advice for one branch, or if no pitch counts" {
+  expect find(pitches_of([[100, 50]], 1000), [at(0)], 1000, 100) is none
+  expect find(pitches_of([[1], [-1]], 1000), [at(0), at(0)], 1000, 100) is none
+}
+
+type Delay = Int where -16 <= it <= 16
+type Rate = Int where 251 <= it <= 2500
+
+data Filter { taps: [i8; 5], delay: Delay, is_inverted: Bool }
+
+test "with two branches, the advice is the best of all, and of equals the smallest move" (
+  first: Filter,
+  second: Filter,
+  rate: Rate,
+) {
+  pitches = pitches_of([first.taps.list(), second.taps.list()], rate)
+  current = [first, second].map(filter => at(filter.delay, filter.is_inverted))
+  now = responses.worst(pitches, current) else return
+  var all = List<Advice>()
+  for delay in -16..=16 {
+    if (delay - second.delay).abs() * 1000 > 10 * rate { continue }
+    for is_inverted in [false, true] {
+      settings: List<Setting> = [current[0], at(delay, is_inverted)]
+      worst = responses.worst(pitches, settings) else panic("the same pitches count")
+      if worst.loss <= now.loss - 1.0 { all.push(Advice { settings, loss: worst.loss }) }
+    }
+  }
+
+  best = all.sorted_by(option => {
+    chosen = option.settings[1]
+    (
+      option.loss.units,
+      (chosen.delay - second.delay).abs(),
+      chosen.is_inverted != second.is_inverted,
+    )
+  })
+
+  expect find(pitches, current, rate, 16) == best.first()
+}
