@@ -1,4 +1,5 @@
 // Looks for delays and inversions that lower the worst loss.
+import ./phasors { Phasor }
 import ./responses { Decibels, Pitch, Setting }
 
 const least_improvement: Decibels = 1.0
@@ -33,7 +34,7 @@ pub fn find(pitches: [Pitch], current: [Setting], rate: Int, window: Size) -> Ad
 
   now = Advice { settings: current, loss: (try responses.worst(pitches, current)).loss }
   search = Search { pitches: pitches.filter(pitch => pitch.counts()), spans }
-  best = search.refine(now)
+  best = search.run(now)
   if now.loss - best.loss >= least_improvement { best } else { none }
 }
 
@@ -42,19 +43,95 @@ fn Search.rated(self, take settings: List<Setting>) -> Advice {
   Advice { settings, loss: worst.loss }
 }
 
-// Moves each branch but the first in turn, until that no longer helps.
-fn Search.refine(self, take start: Advice) -> Advice {
+fn Search.run(self, now: Advice) -> Advice {
+  if @spans.size == 2 { return @best_move(now, [1]) }
+
+  // With several holes, no one move may lower the worst. So this also starts afresh from each end.
+  rising = @by_pitch()
+  groups = groups_of(rising)
+  var best = @refine(now, groups)
+  for order in [rising.reversed(), rising] {
+    found = @refine(@rated(@chain(order, now.settings[0])), groups)
+    if found.loss < best.loss { best = found }
+  }
+
+  best
+}
+
+// The branches, in order of the pitch at which each has its largest share.
+fn Search.by_pitch(self) -> List<Int> {
+  List.filled_by(@spans.size, branch => branch).sorted_by(branch => {
+    @pitches.find_max_by(pitch => pitch.share(branch, Setting { delay: 0 }).magnitude())
+      else panic("some pitch counts")
+  })
+}
+
+// What's worth moving as one: any branch, or all those on one side of a crossover, which leaves the
+// other crossovers as they are. The first branch is in no group.
+fn groups_of(rising: [Int]) -> List<List<Int>> {
+  var groups = List<List<Int>>()
+  for index in 1..rising.size {
+    groups.push_unique([index])
+    groups.push_unique(if rising[..index].has(0) { rising[index..] } else { rising[..index] })
+  }
+
+  groups
+}
+
+// Adds one branch at a time, in phase with those before it. That only fixes their delays relative
+// to each other, so `slack` has the moves that would bring them all within their spans.
+fn Search.chain(self, order: [Int], first: Setting) -> List<Setting> {
+  var settings = List.filled(order.size, Setting { delay: 0 })
+  var slack = @spans[order[0]]
+  var sums = @pitches.map(pitch => pitch.share(order[0], settings[order[0]]))
+  for branch in order[1..] {
+    span = @spans[branch]
+    setting =
+      @best_fit(branch, sums, Span { low: span.low - slack.high, high: span.high - slack.low })
+    slack = slack.overlap(span.less(setting.delay))
+    for k, pitch in @pitches { sums[k] = sums[k].plus(pitch.share(branch, setting)) }
+    settings[branch] = setting
+  }
+
+  flips = settings[0].is_inverted != first.is_inverted
+  settings.map(setting => setting.moved(slack.low, flips))
+}
+
+// The delay and sign at which a branch agrees most with `sums`, which has an item for each pitch.
+fn Search.best_fit(self, branch: Int, sums: [Phasor], delays: Span) -> Setting {
+  var best = Setting { delay: delays.low }, most = 0.0
+  for delay in delays.low..=delays.high {
+    var total = 0.0
+    for k, pitch in @pitches {
+      total += pitch.share(branch, Setting { delay }).agreement(sums[k])
+    }
+
+    if total.abs() > most {
+      best = Setting { delay, is_inverted: total < 0.0 }
+      most = total.abs()
+    }
+  }
+
+  best
+}
+
+// Moves each group in turn, until that no longer helps.
+fn Search.refine(self, take start: Advice, groups: [List<Int>]) -> Advice {
   var best = start
   loop {
     loss_before = best.loss
-    for branch in 1..@spans.size { best = @best_move(best, branch) }
+    for group in groups { best = @best_move(best, group) }
     if best.loss == loss_before { return best }
   }
 }
 
-// Tries every delay and sign for one branch, smallest moves first.
-fn Search.best_move(self, start: Advice, branch: Int) -> Advice {
-  moves = @spans[branch].less(start.settings[branch].delay)
+// Tries every move and sign for a group of branches, smallest moves first.
+fn Search.best_move(self, start: Advice, group: [Int]) -> Advice {
+  var moves = @spans[group[0]].less(start.settings[group[0]].delay)
+  for branch in group {
+    moves = moves.overlap(@spans[branch].less(start.settings[branch].delay))
+  }
+
   var best = copy start, trial = copy start.settings, culprit = 0
   for distance in 0..=max(-moves.low, moves.high) {
     for (move, flips) in [
@@ -64,7 +141,7 @@ fn Search.best_move(self, start: Advice, branch: Int) -> Advice {
       (distance, true),
     ] {
       if not moves.has(move) { continue }
-      trial[branch] = start.settings[branch].moved(move, flips)
+      for branch in group { trial[branch] = start.settings[branch].moved(move, flips) }
 
       // The pitch that ruled out one trial usually rules out the next.
       if @pitches[culprit].loss(trial) >= best.loss { continue }

@@ -1,4 +1,6 @@
+import random
 import ./clicks
+import ./fake_bank { Order }
 
 // Each branch answers a click of 100 with these samples.
 fn pitches_of(answers: [List<i8>], rate: Int) -> List<Pitch> {
@@ -71,4 +73,36 @@ test "with two branches, the advice is the best of all, and of equals the smalle
   })
 
   expect find(pitches, current, rate, 16) == best.first()
+}
+
+// The worst loss of a bank once any advice is followed. Its buffers and signs are random.
+fn cured_loss(order: Order, crossovers: [F64], bands: [Int], rate: Int, seed: u64) -> Decibels {
+  var rng = random.new(seed)
+  cutoffs = crossovers.map(hz => hz / F64(rate))
+  outputs = bands.map(band => order.band(band, cutoffs, rng.below(500), rng.below(2) == 0))
+  current = outputs.map(output => at(clicks.find(:s16, output, 100) - clicks.position(0)))
+  pitches = responses.analyze(outputs.map(output => output[..]), :s16, 16384, rate)
+  settings = find(pitches, current, rate, 32768)?.settings else current
+  (responses.worst(pitches, settings) else panic("a bank passes every pitch")).loss
+}
+
+type BandCount = Int where 2 <= it <= 8
+
+// The steeper the slopes, the higher the crossovers have to start for the peaks to be within 10 ms.
+test "a Linkwitz-Riley bank is cured, in whatever order its bands are given" (
+  order: Order,
+  count: BandCount,
+  seed: u64,
+) {
+  set_time_limit(120s)
+
+  var rng = random.new(seed)
+  rate = [8000, 16000, 44100][rng.below(3)]
+  lowest = [100.0, 200.0, 400.0][Int(order)]
+  range = 0.45 * F64(rate) / lowest
+  crossovers =
+    List.filled_by(count - 1, i => lowest * range.pow((F64(i) + rng.float()) / F64(count - 1)))
+  var bands = List.filled_by(count, band => band)
+  rng.shuffle(edit bands)
+  expect cured_loss(order, crossovers, bands, rate, seed) <= 0.5
 }

@@ -80,6 +80,11 @@ fn Pitch.part(self, branch: Int, setting: Setting) -> Phasor {
   if setting.is_inverted { moved.scaled(-1.0) } else { moved }
 }
 
+// The same, as a fraction of what all the branches would come to in phase.
+pub fn Pitch.share(self, branch: Int, setting: Setting) -> Phasor {
+  @part(branch, setting).scaled(1.0 / @in_phase)
+}
+
 fn Pitch.mixed(self, settings: [Setting]) -> F64 {
   require settings.size == @gains.size
 
