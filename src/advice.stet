@@ -1,9 +1,15 @@
 // Looks for delays and inversions that lower the worst loss.
+import random
 import ./phasors { Phasor }
 import ./responses { Decibels, Pitch, Setting }
 
 const least_improvement: Decibels = 1.0
 const longest_moves_per_second = 100  // A branch may move by 10 ms.
+const good_enough: Decibels = 0.5
+
+// These keep the random part of the search to a few seconds.
+const max_shakes = 500
+const shaking_budget = 8_000_000
 
 // A setting for each branch, and the worst loss that they give.
 pub data Advice { settings: List<Setting>, loss: Decibels }
@@ -12,6 +18,8 @@ pub data Advice { settings: List<Setting>, loss: Decibels }
 data Span { low: Int, high: Int }
 
 fn Span.has(self, samples: Int) -> Bool { @low <= samples <= @high }
+
+fn Span.size(self) -> Int { @high - @low + 1 }
 
 fn Span.less(self, samples: Int) -> Span { Span { low: @low - samples, high: @high - samples } }
 
@@ -53,6 +61,30 @@ fn Search.run(self, now: Advice) -> Advice {
   for order in [rising.reversed(), rising] {
     found = @refine(@rated(@chain(order, now.settings[0])), groups)
     if found.loss < best.loss { best = found }
+  }
+
+  @shake(best, groups)
+}
+
+// If a bank's exact cure is out of reach, several crossovers have to give a little at once. So this
+// knocks some groups out of place and refines again. The seed is fixed, so that advice is
+// repeatable.
+fn Search.shake(self, take start: Advice, groups: [List<Int>]) -> Advice {
+  cost = @spans.size * @spans.sum(span => span.size())
+  var best = start, rng = random.new(1), shuffled = copy groups
+  for _ in 0..min(max_shakes, shaking_budget / cost) {
+    if best.loss <= good_enough { break }
+    var settings = copy best.settings
+    for group in shuffled.first_items(2) {
+      moves = @moves_for(settings, group)
+      move = moves.low + rng.below(moves.size())
+      flips = rng.below(2) == 0
+      for branch in group { settings[branch] = settings[branch].moved(move, flips) }
+    }
+
+    rng.shuffle(edit shuffled)
+    found = @refine(@rated(settings), shuffled)
+    if found.loss <= best.loss { best = found }
   }
 
   best
@@ -125,13 +157,19 @@ fn Search.refine(self, take start: Advice, groups: [List<Int>]) -> Advice {
   }
 }
 
-// Tries every move and sign for a group of branches, smallest moves first.
-fn Search.best_move(self, start: Advice, group: [Int]) -> Advice {
-  var moves = @spans[group[0]].less(start.settings[group[0]].delay)
+// The moves that keep all of a group within their spans.
+fn Search.moves_for(self, settings: [Setting], group: [Int]) -> Span {
+  var moves = @spans[group[0]].less(settings[group[0]].delay)
   for branch in group {
-    moves = moves.overlap(@spans[branch].less(start.settings[branch].delay))
+    moves = moves.overlap(@spans[branch].less(settings[branch].delay))
   }
 
+  moves
+}
+
+// Tries every move and sign for a group of branches, smallest moves first.
+fn Search.best_move(self, start: Advice, group: [Int]) -> Advice {
+  moves = @moves_for(start.settings, group)
   var best = copy start, trial = copy start.settings, culprit = 0
   for distance in 0..=max(-moves.low, moves.high) {
     for (move, flips) in [

@@ -106,3 +106,10 @@ test "a Linkwitz-Riley bank is cured, in whatever order its bands are given" (
   rng.shuffle(edit bands)
   expect cured_loss(order, crossovers, bands, rate, seed) <= 0.5
 }
+
+test "a steep octave bank is cured, though its peaks are over 10 ms apart" {
+  (lowest, rate) = each((125.0, 48000), (100.0, 16000))
+  crossovers = List.filled_by(7, i => lowest * F64(1 << i))
+  bands = List.filled_by(8, band => band)
+  expect cured_loss(:eighth, crossovers, each(bands, bands.reversed()), rate, 1) <= 0.5
+}
