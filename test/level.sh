@@ -1,7 +1,8 @@
 #!/bin/sh
-# Records the clicks that real branches are sent.
+# Checks the clicks that real branches are sent, and the note for one that's clipped.
 set -eu
 . "$(dirname "$0")/helpers.sh"
+cp "$(dirname "$0")/fir.py" .
 
 # This branch loses a sample after the last probe's click, so the mix sends it a sixth.
 lose='dd bs=2 count=36000 iflag=fullblock status=none; head -c 2 > /dev/null; cat'
@@ -13,3 +14,14 @@ expect_line clicks '^ +6 +2068$'
 expect_exit 0 "$PROGRAM" measure --format f32 --level -20 a='tee -a floats'
 od -An -v -tf4 -w4 floats | grep -v ' 0$' | uniq -c > clicks
 expect_line clicks '^ +5 +0.1$'
+
+expect_exit 0 "$PROGRAM" measure dry=cat loud='python3 fir.py 0 0 8'
+diff - out <<'END'
+branch  delay  input needed  padding
+dry         0             1        2
+loud        2             1        0
+
+The click reached full scale in loud: try a lower --level.
+Overall delay: 2 samples, set by loud.
+With the wait for input: at least 2 samples, set by loud.
+END

@@ -105,3 +105,10 @@ expect_exit 1 "$PROGRAM" mix hangs="cat; [ ! -s out ] || $holder" \
   fails='cat; [ ! -s out ] || { until [ -e held ]; do sleep 0.1; done; exit 7; }' < in
 expect_line err '^bands: fails: it exited with code 7$'
 expect_none_left
+
+# The inverted branch gives -32,768 for the second sample.
+cp "$(dirname "$0")/fir.py" .
+printf '\1\0\0@\3\0' > in
+expect_exit 0 "$PROGRAM" mix --invert twice twice='python3 fir.py -2' once='python3 fir.py 0 -1' < in
+expect_line err '^The output of twice is inverted, as --invert says.$'
+printf '\0\0\1\0\0@\3\0' | cmp - out

@@ -1,0 +1,117 @@
+#!/bin/sh
+# Takes the responses of real filters.
+set -eu
+. "$(dirname "$0")/helpers.sh"
+cp "$(dirname "$0")/fir.py" .
+
+set -- low='python3 fir.py 0.25 0.5 0.25' high='python3 fir.py 0 0 0 0.25 -0.5 0.25'
+expect_exit 0 "$PROGRAM" response --rate 1000 "$@"
+diff - out <<'END'
+branch  delay  input needed  padding
+low         1             1        3
+high        4             1        0
+
+Overall delay: 4 samples (4.00 ms), set by high.
+With the wait for input: at least 4 samples (4.00 ms), set by high.
+
+ Hz    low   high    sum  loss
+125   -1.4  -16.7   -3.0   3.0
+157   -2.2  -13.0   -5.2   5.2
+198   -3.6   -9.4   -9.9   9.9
+250   -6.0   -6.0  -99.9  99.9
+315  -10.4   -3.1   -8.0   8.0
+397  -19.9   -0.9   -2.0   2.0
+
+Worst loss: 99.9 dB at 250 Hz.
+For a worst loss of 0.0 dB, use: --delay low=1 --delay high=4 --invert high
+END
+
+expect_exit 0 "$PROGRAM" response --rate 1000 --delay low=1 --delay high=4 --invert high "$@"
+diff - out <<'END'
+branch  delay  input needed  padding
+low         1             1        3
+high        4             1        0
+
+The delay of low is taken as 1 sample, as --delay says.
+The delay of high is taken as 4 samples, as --delay says.
+The output of high is inverted, as --invert says.
+Overall delay: 4 samples (4.00 ms), set by high.
+With the wait for input: at least 4 samples (4.00 ms), set by high.
+
+ Hz    low   high  sum  loss
+125   -1.4  -16.7  0.0   0.0
+157   -2.2  -13.0  0.0   0.0
+198   -3.6   -9.4  0.0   0.0
+250   -6.0   -6.0  0.0   0.0
+315  -10.4   -3.1  0.0   0.0
+397  -19.9   -0.9  0.0   0.0
+
+Worst loss: 0.0 dB at 125 Hz.
+END
+
+expect_exit 0 "$PROGRAM" response --rate 1000 --delay late=3 dry=cat late='head -c 4 /dev/zero; cat'
+diff - out <<'END'
+branch  delay  input needed  padding
+dry         0             1        3
+late        2             1        0
+
+The delay of late is taken as 3 samples, as --delay says.
+Overall delay: 3 samples (3.00 ms), set by late.
+With the wait for input: at least 3 samples (3.00 ms), set by late.
+
+ Hz  dry  late   sum  loss
+125  0.0   0.0   5.3   0.7
+157  0.0   0.0   4.9   1.1
+198  0.0   0.0   4.2   1.8
+250  0.0   0.0   3.0   3.0
+315  0.0   0.0   0.8   5.2
+397  0.0   0.0  -3.9  10.0
+
+Worst loss: 27.1 dB at 486 Hz.
+For a worst loss of 0.0 dB, use: --delay dry=0 --delay late=2
+END
+
+expect_exit 0 "$PROGRAM" response --rate 800 --level -24 loud='python3 fir.py 2 4 2'
+diff - out <<'END'
+branch  delay  input needed  padding
+loud        1             1        0
+
+Overall delay: 1 sample (1.25 ms), set by loud.
+With the wait for input: at least 1 sample (1.25 ms), set by loud.
+
+ Hz   loud    sum  loss
+125   15.9   15.9   0.0
+157   14.5   14.5   0.0
+198   12.2   12.2   0.0
+250    7.9    7.9   0.0
+315   -1.3   -1.3   0.0
+397  -59.1  -59.1     -
+
+Worst loss: 0.0 dB at 125 Hz.
+END
+
+slip='dd bs=2 count=20000 iflag=fullblock status=none; head -c 2 > /dev/null; cat'
+expect_exit 3 "$PROGRAM" response --rate 1000 --delay wet=0 dry=cat wet="$slip"
+diff - out <<'END'
+branch   delay  input needed  padding
+dry          0             1        0
+wet     varies             1        0
+
+The delay of wet varies between probes: 0, 0, 0, -1, -1 samples.
+The delay of wet is taken as 0 samples, as --delay says.
+Overall delay: 0 samples (0.00 ms), set by dry.
+With the wait for input: at least 0 samples (0.00 ms), set by dry.
+There's no response, since wet has no steady delay.
+END
+
+# No pitch counts, so the table comes last.
+expect_exit 0 "$PROGRAM" response --rate 251 faint='python3 fir.py 0.01'
+[ "$(tail -n 1 out)" = '125  -40.0  -40.0     -' ]
+
+expect_exit 2 "$PROGRAM" response dry=cat
+expect_line err '--rate'
+[ ! -s out ]
+
+# At this rate, only the window limits a move.
+expect_exit 0 "$PROGRAM" response --rate 9223372036854775807 --invert b a=cat b=cat c=cat
+expect_line out '^For a worst loss of 0.0 dB, use: --delay a=0 --delay b=0 --delay c=0$'
