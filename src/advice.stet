@@ -9,7 +9,7 @@ const good_enough: Decibels = 0.5
 
 // These keep the random part of the search to a few seconds.
 const max_shakes = 500
-const shaking_budget = 8_000_000
+const max_work = 60_000_000
 
 // A setting for each branch, and the worst loss that they give.
 pub data Advice { settings: List<Setting>, loss: Decibels }
@@ -27,8 +27,11 @@ fn Span.overlap(self, other: Span) -> Span {
   Span { low: max(@low, other.low), high: min(@high, other.high) }
 }
 
-// `pitches` are those that count, and `spans` are the delays that each branch may be given.
-type Search { pitches: List<Pitch>, spans: List<Span> }
+type Search {
+  pitches: List<Pitch>,  // those that count, in any order
+  spans: List<Span>,     // the delays that each branch may be given
+  work: Int = 0,         // how many times a branch has been tried at a pitch
+}
 
 pub fn find(pitches: [Pitch], current: [Setting], rate: Int, window: Size) -> Advice? {
   require current.size > 0 and current.all(setting => -window <= setting.delay <= window)
@@ -41,7 +44,7 @@ pub fn find(pitches: [Pitch], current: [Setting], rate: Int, window: Size) -> Ad
   })
 
   now = Advice { settings: current, loss: (try responses.worst(pitches, current)).loss }
-  search = Search { pitches: pitches.filter(pitch => pitch.counts()), spans }
+  var search = Search { pitches: pitches.filter(pitch => pitch.counts()), spans }
   best = search.run(now)
   if now.loss - best.loss >= least_improvement { best } else { none }
 }
@@ -51,7 +54,7 @@ fn Search.rated(self, take settings: List<Setting>) -> Advice {
   Advice { settings, loss: worst.loss }
 }
 
-fn Search.run(self, now: Advice) -> Advice {
+fn Search.run(edit self, now: Advice) -> Advice {
   if @spans.size == 2 { return @best_move(now, [1]) }
 
   // With several holes, no one move may lower the worst. So this also starts afresh from each end.
@@ -69,11 +72,10 @@ fn Search.run(self, now: Advice) -> Advice {
 // If a bank's exact cure is out of reach, several crossovers have to give a little at once. So this
 // knocks some groups out of place and refines again. The seed is fixed, so that advice is
 // repeatable.
-fn Search.shake(self, take start: Advice, groups: [List<Int>]) -> Advice {
-  cost = @spans.size * @spans.sum(span => span.size())
+fn Search.shake(edit self, take start: Advice, groups: [List<Int>]) -> Advice {
   var best = start, rng = random.new(1), shuffled = copy groups
-  for _ in 0..min(max_shakes, shaking_budget / cost) {
-    if best.loss <= good_enough { break }
+  for _ in 0..max_shakes {
+    if best.loss <= good_enough or @work > max_work { break }
     var settings = copy best.settings
     for group in shuffled.first_items(2) {
       moves = @moves_for(settings, group)
@@ -93,8 +95,8 @@ fn Search.shake(self, take start: Advice, groups: [List<Int>]) -> Advice {
 // The branches, in order of the pitch at which each has its largest share.
 fn Search.by_pitch(self) -> List<Int> {
   List.filled_by(@spans.size, branch => branch).sorted_by(branch => {
-    @pitches.find_max_by(pitch => pitch.share(branch, Setting { delay: 0 }).magnitude())
-      else panic("some pitch counts")
+    strongest = @pitches.max_by(pitch => pitch.share(branch, Setting { delay: 0 }).magnitude())
+    strongest?.hz else panic("some pitch counts")
   })
 }
 
@@ -148,7 +150,7 @@ fn Search.best_fit(self, branch: Int, sums: [Phasor], delays: Span) -> Setting {
 }
 
 // Moves each group in turn, until that no longer helps.
-fn Search.refine(self, take start: Advice, groups: [List<Int>]) -> Advice {
+fn Search.refine(edit self, take start: Advice, groups: [List<Int>]) -> Advice {
   var best = start
   loop {
     loss_before = best.loss
@@ -168,28 +170,26 @@ fn Search.moves_for(self, settings: [Setting], group: [Int]) -> Span {
 }
 
 // Tries every move and sign for a group of branches, smallest moves first.
-fn Search.best_move(self, start: Advice, group: [Int]) -> Advice {
+fn Search.best_move(edit self, start: Advice, group: [Int]) -> Advice {
   moves = @moves_for(start.settings, group)
-  var best = copy start, trial = copy start.settings, culprit = 0
+  var best = copy start, trial = copy start.settings
   for distance in 0..=max(-moves.low, moves.high) {
-    for (move, flips) in [
-      (-distance, false),
-      (distance, false),
-      (-distance, true),
-      (distance, true),
-    ] {
-      if not moves.has(move) { continue }
-      for branch in group { trial[branch] = start.settings[branch].moved(move, flips) }
-
-      // The pitch that ruled out one trial usually rules out the next.
-      if @pitches[culprit].loss(trial) >= best.loss { continue }
-      if @pitches.find_where(pitch => pitch.loss(trial) >= best.loss) is some(index) {
-        culprit = index
-      } else {
-        best = @rated(trial)
+    for flips in [false, true] {
+      for move in [-distance, distance] {
+        if not moves.has(move) { continue }
+        for branch in group { trial[branch] = start.settings[branch].moved(move, flips) }
+        if @beats(trial, best.loss) { best = @rated(trial) }
       }
     }
   }
 
   best
+}
+
+// A pitch that rules out one trial is likely to rule out the next, so it goes to the front.
+fn Search.beats(edit self, trial: [Setting], loss: Decibels) -> Bool {
+  culprit = @pitches.find_where(pitch => pitch.loss(trial) >= loss) else return true
+  for index in reverse 0..culprit { @pitches.swap(index, index + 1) }
+  @work += (culprit + 1) * trial.size
+  false
 }
