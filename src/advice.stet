@@ -36,6 +36,16 @@ type Search {
 pub fn find(pitches: [Pitch], current: [Setting], rate: Int, window: Size) -> Advice? {
   require current.size > 0 and current.all(setting => -window <= setting.delay <= window)
 
+  // Advice gives the loss that it promises, which is at least 1.0 dB less than the present one.
+  claim if result is some(advised) {
+    responses.worst(pitches, advised.settings) is some(after)
+      and responses.worst(pitches, current) is some(before)
+      and after.loss == advised.loss
+      and before.loss - after.loss >= 1.0
+  }
+
+  claim if result is some(advised) { is_allowed(advised.settings, current, rate, window) }
+
   reach = rate / longest_moves_per_second
   spans = List.filled_by(current.size, branch => {
     delay = current[branch].delay
@@ -45,8 +55,21 @@ pub fn find(pitches: [Pitch], current: [Setting], rate: Int, window: Size) -> Ad
 
   now = Advice { settings: current, loss: (try responses.worst(pitches, current)).loss }
   var search = Search { pitches: pitches.filter(pitch => pitch.counts()), spans }
-  best = search.run(now)
-  if now.loss - best.loss >= least_improvement { best } else { none }
+
+  // The search only proposes, so nothing that's promised here depends on how it works.
+  settings = search.run(now).settings
+  if not is_allowed(settings, current, rate, window) { panic("the search keeps to the spans") }
+  loss = (try responses.worst(pitches, settings)).loss
+  if now.loss - loss >= least_improvement { Advice { settings, loss } } else { none }
+}
+
+// The first branch stays as it is, no other moves by over 10 ms, and --delay accepts every delay.
+fn is_allowed(settings: [Setting], current: [Setting], rate: Int, window: Size) -> Bool {
+  settings.size == current.size
+    and settings.first() == current.first()
+    and every branch, setting in settings {
+      setting.delay.abs() <= window and 100 * (setting.delay - current[branch].delay).abs() <= rate
+    }
 }
 
 fn Search.rated(self, take settings: List<Setting>) -> Advice {

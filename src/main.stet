@@ -176,6 +176,9 @@ fn mix(all: [Branch], options: Options) -> u8 {
     any mixer.run returned outcome { is_whole(outcome) }
   }
 
+  // Advice is never applied unasked.
+  claim advice.find never called
+
   // If the input is also the output, no branch is started and nothing is written.
   claim before pipes.Pipes.start(_, _, _, _) { is_output_the_input returned false }
   claim before io.write_stdout(_) { is_output_the_input returned false }

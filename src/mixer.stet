@@ -55,6 +55,11 @@ pub fn run(all: [Branch], measured: [Measurement], plan: Plan, setup: Setup) -> 
     }
   }
 
+  // Just the inverted branches are subtracted.
+  claim before Mixer.write(writing, _) {
+    writing.is_inverted == measured.map(branch => branch.is_inverted)
+  }
+
   // A branch that fails or stops short fails the mix, and so does a write.
   claim if succeeds { Pipes.next never failed and io.write_stdout never failed }
   claim if succeeds {
