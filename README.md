@@ -1,7 +1,8 @@
 # bands
 
 Measures the hidden delay of each of several parallel sound filters, and then adds up their outputs
-in step, so that the sum isn't smeared. It runs on Linux.
+in step, so that the sum isn't smeared. It also shows at which pitches they cancel, and advises a
+cure. It runs on Linux.
 
 Each filter, or *branch*, is given as `NAME=COMMAND`. The command is a shell line that reads raw mono
 samples on standard input and writes them on standard output, at the same rate. Samples are
@@ -33,6 +34,9 @@ examples/band.py is a three-way crossover to try it on.
 - **Overall delay** is how far the mix is shifted. The last line is what a live listener would have
   to put up with, since a branch also holds the start of each block until the block is full.
 
+The click is half of full scale, which a branch with gain may clip. The report says so if an s16 branch
+reaches full scale. `--level -24` sets the click's size in dB of full scale, from -60 to -1.
+
 ## Mixing
 `mix` measures in the same way, and prints the report on standard error. Then it streams standard
 input through all the branches, pads the quicker ones and writes the sum as it goes. Here one branch
@@ -58,7 +62,8 @@ but your shell has emptied the file by then.
 
 If a branch's delay varies between probes, the report lists what each found, and nothing is mixed. To
 go ahead anyway, state the delay yourself, as in `--delay high=12`. An s16 sum that's too loud is
-clipped, and the rig says at how many samples.
+clipped, and the rig says at how many samples. `--invert high` subtracts that branch instead of adding
+it. All three commands take the same options.
 
 A noise gate may swallow the click, and a hum may drown it. Such a branch fails the run, unless you
 state its delay. Then the report gives its delay as `unknown`, and it's lined up as you said. It might
@@ -82,14 +87,61 @@ click to be trusted, and nothing is mixed. A larger `--window` shows either as a
 
 To learn what count to expect, `mix` runs each branch once or twice more than `measure` does, and a few
 more times if it slips. A pipeline of three or more stages that each drop a last block can, rarely, be
-taken for a slip. NOTES.md has a case.
+taken for a slip. More `--probes` make that rarer.
 
+## Finding where the bands cancel
+Bands whose peaks are lined up can still cancel each other. `response` measures in the same way, and
+then shows the gains in dB. It needs a `--rate` over 250.
+
+    $ bands response --rate 1000 low='python3 test/fir.py 0.25 0.5 0.25' \
+        high='python3 test/fir.py 0 0 0 0.25 -0.5 0.25'
+    branch  delay  input needed  padding
+    low         1             1        3
+    high        4             1        0
+
+    Overall delay: 4 samples (4.00 ms), set by high.
+    With the wait for input: at least 4 samples (4.00 ms), set by high.
+
+     Hz    low   high    sum  loss
+    125   -1.4  -16.7   -3.0   3.0
+    157   -2.2  -13.0   -5.2   5.2
+    198   -3.6   -9.4   -9.9   9.9
+    250   -6.0   -6.0  -99.9  99.9
+    315  -10.4   -3.1   -8.0   8.0
+    397  -19.9   -0.9   -2.0   2.0
+
+    Worst loss: 99.9 dB at 250 Hz.
+    For a worst loss of 0.0 dB, use: --delay low=1 --delay high=4 --invert high
+
+- **A branch's column** is its gain, from its whole response to the first probe's click. That has to
+  fit in `--window`, or the end is left out of the figures, even where a mix would keep it.
+- **Sum** is the gain of what `mix` gives with the same options, before clipping.
+- **Loss** is how far the sum falls short of the branches added in phase. It's `-` where even that is
+  under -30 dB, and such a pitch doesn't count.
+- **Worst loss** looks at 24 pitches in each octave, from 125 Hz to 20,000 Hz or half the rate. Only
+  every eighth has a row.
+
+**A response is only approximate for a noisy, clipping or compressing branch.** Rounding to s16 is noise
+too, so don't set `--level` much lower than it needs to be.
+
+The last line comes only if the rig finds options that lower the worst loss by 1.0 dB or more. It never
+applies them itself: give them in place of your own `--delay` and `--invert`. The first branch keeps
+its delay and sign, and no other moves by over 10 ms, or beyond `--window`. If a measured delay is
+longer than `--window`, there's no advice.
+
+With two branches, the advice is the best possible. With more it may not be, and the search can take a
+few seconds. It brings a Linkwitz-Riley bank of up to eight bands, in phase but for buffers and signs,
+to 0.5 dB or less. The exception is a steep bank with low crossovers, whose peaks are more than 10 ms
+from the first branch's. That can be left with a loss of 1 to 3 dB, and it may help to put another
+band first.
+
+## Exit codes and memory
 | Exit code | Meaning |
 |-|-|
-| 0 | All went well |
+| 0 | All went well, whatever the loss |
 | 1 | A branch failed, stopped short, couldn't be measured, was still sounding after `--window`, or hid the click and was silent all through the mix |
 | 2 | The command line is wrong, or the input is unreadable, ends in the middle of a sample or is the same file as the output |
-| 3 | A delay varies between probes, or a branch was seen to gain or lose samples during the mix |
+| 3 | A delay varies between probes, or a branch was seen to gain or lose samples during the mix. For `response`, a delay varies or is unknown, even with `--delay` |
 | 4 | The output couldn't be written. A closed pipe gives 141 |
 
 A mix of three branches takes about 10 MB of memory however long it is. More branches or a larger window
@@ -110,8 +162,12 @@ Proved, for every input:
   branches. So branches that only delay the sound by those amounts line up to the exact sample.
 - **The aligner,** which holds the branches' output, moves, skips and repeats no sample, however that
   output arrives. At the end it drops only silence, and it refuses a branch that has stopped short.
-- **Samples.** s16 samples are read and written exactly, wherever a pipe's chunks end. An s16 sum is
-  exact if it fits, and is otherwise held at full scale.
+- **Samples.** s16 samples are read and written exactly, wherever a pipe's chunks end. An s16 sum, with
+  any inverted branches subtracted, is exact if it fits, and is otherwise held at full scale. A branch's
+  measurement is marked as inverted if and only if `--invert` names it.
+- **Advice.** The worst loss is the largest of those worked out for the pitches that count. Worked out
+  again with the advised delays and signs, it's what was promised, and at least 1.0 dB lower. `mix`
+  never looks for advice. Working out the loss at a pitch is only tested.
 - **The end.** The first stretch of silence is long enough to push a whole window out of any branch
   whose blocks are no longer than was measured, even if it drops its last block. If its input needed is
   unknown or over a window, the stretch is at least two windows. Twice that much is queued for the
@@ -139,6 +195,11 @@ Only tested, with simulated filters and with real processes:
 - The delay of a filter that spreads a click out, the input needed, the block size, the wait for input,
   f32 samples and sums, noticing gained or lost samples during the mix, and the report's words,
   including the branch that it names.
+- The click's level, the gains, that `sum` is what `mix` gives, and that the printed advice is accepted.
+- That advice is found when there is some: the best for two branches, and a cure for a bank.
 
 Checked on every mix, since no proof can know what a branch will do: that it ends well, doesn't stop
 short, and has fallen quiet after `--window`.
+
+Checked on all advice before it's given: that the first branch stays as it is, that no other moves by
+over 10 ms, and that no delay is longer than `--window`.
