@@ -910,6 +910,7 @@ test "there's no response without steady delays, even with --delay" with scenari
       "--delay b=0 a=gain=1 b=lose=5000",
       "--delay b=0 a=gain=1 b=mute=12015",
       "--delay b=0 b=gain=0 c=lose=5000",
+      "--delay b=0 a=gain=1 b='delay=211 echo=241'",
     )
     measured = run_command("measure --probes 2 --rate 1000 --window 600 {arguments}").stdout
     expect run_response(arguments) == CommandResult {
@@ -930,6 +931,9 @@ test "a branch that fails a measurement fails a response in the same way" with s
 type LinearKind = delay | prepend | prefill | skip
 
 data Linear { kind: LinearKind, samples: u8, block: u8, echo: u8, stated: i8?, is_inverted: Bool }
+
+// The longest delay and echo come to 510 samples, which has to be within three quarters of this.
+const linear_window = 700
 
 fn linear_branches(all: [Linear]) -> Text {
   var words = ""
@@ -973,10 +977,10 @@ test "the sum is what a mix really gives with the same options" (
   all = [some(first), some(second), third].filter_map(branch => branch)
   arguments = linear_options(all) + linear_branches(all)
   with_filters(main, () => {
-    mixed = run_mix(arguments, to_bytes(List.filled(300, 0) + [1000]))
+    mixed = run_mix(arguments, to_bytes(List.filled(300, 0) + [1000]), linear_window)
     expect mixed.exit_code == 0
 
-    printed = run_response(arguments).stdout
+    printed = run_response(arguments, window: linear_window).stdout
     rows = printed.split_text("\n\n").list()[2].lines()
     expect rows.size == 7
     for row in rows[1..] {
@@ -1003,11 +1007,12 @@ test "advice is accepted, and gives the loss that it promised" (
   all = [some(first), some(second), third].filter_map(branch => branch)
   branches = linear_branches(all)
   with_filters(main, () => {
-    result = run_response(linear_options(all) + branches, rate: 16000)
+    result = run_response(linear_options(all) + branches, rate: 2000, window: linear_window)
     expect result.exit_code == 0
     (loss, options) = advice_in(result.stdout) else return
-    expect run_response(options + branches, rate: 16000).stdout.contains("Worst loss: {loss} dB")
-    expect run_mix(options + branches, to_bytes([1])).exit_code == 0
+    expect run_response(options + branches, rate: 2000, window: linear_window).stdout
+      .contains("Worst loss: {loss} dB")
+    expect run_mix(options + branches, to_bytes([1]), linear_window).exit_code == 0
   })
 }
 
