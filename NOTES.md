@@ -1,10 +1,11 @@
 # Notes
 
 ## Open questions
-- **May `--delay` be longer than `--window`, if that's what the probes found?** A branch can measure longer
-  if it skips its first samples, or both writes silence first and has a delay line. Advice lists every
-  delay, and that one would be refused, while a shorter one could cut off the branch's end. So to keep
-  rules 2 and 10, `response` gives no advice then. A larger `--window` brings it back.
+- **Should `--trim` cut off a branch that's still sounding when the recording ends?** The ticket wants the
+  mix as long as the recording, but rule 2 says that the end is never cut off, and the ticket doesn't lift
+  it. So rule 2 wins: the ringing is kept, and the run says how much longer the mix is. As without
+  `--trim`, that goes for a quicker branch's end too. Most real filters ring, so this happens unless the
+  recording ends in enough silence. If rule 2 may give way to `--trim`, the mix can always be cut.
 
 ## What must always hold
 1. Branches that only delay my sound line up to the exact sample.
@@ -18,6 +19,8 @@
 8. A branch whose click wasn't found is only ever mixed at a delay that I stated.
 9. For linear branches, the `sum` that `response` shows is what `mix` really gives with the same options.
 10. Advice is never applied unasked. If I follow it, it's accepted, and I get the loss that it promised.
+11. With `--trim`, branches that only delay my sound put each sample exactly where it is in the recording.
+12. Without `--trim`, every answer is as it was before there was such an option.
 
 ## Other rules
 - A branch is started many times while it's measured, but never beside another copy of itself.
@@ -65,7 +68,8 @@
 - Ringing past `--window` fails the run. The mix is written as far as the window, and the branch is named.
 - Listening for one more window is enough to keep rule 2. An echo after that, with silence before it,
   isn't noticed.
-- A branch that's never quite silent, as with dither, makes the mix about a window longer.
+- A branch that's never quite silent, as with dither, makes the mix about a window longer, unless
+  `--trim` ends it with the recording.
 - After the window, a branch counts as quiet up to twice its own noise, which is the loudest that it
   gets in the second half of over two windows of silence. Output that isn't finite is never noise. An
   f32 branch is also quiet up to 2^-24 of full scale.
@@ -76,6 +80,18 @@
 - If an end is cut off or a branch seems dead, and a delay also slips, each is reported, and the exit
   code is 1.
 - f32 sums aren't clipped, and negative zero is written as zero.
+- `--trim` leaves out as many samples from the start of the mix as the report's overall delay, whatever
+  they hold. A negative delay puts that much silence first instead, no faster than the recording comes in.
+  - The mix ends with the recording, unless a branch is still sounding. Then it ends where it would
+    without `--trim`, and a warning gives the extra length and names the first such branch.
+  - A branch isn't still sounding if it's quiet, as after the window, or no louder than the level that
+    it's stuck at. None is if the recording is empty, or if their sum is silent, which for f32 is up to
+    2^-24 of full scale.
+  - An end that's kept is in step too, so it follows all of a negative delay's silence, even if the
+    recording is shorter than that.
+  - Only samples that are written count as clipped. The other checks still hear all of a branch's output,
+    so the report and the exit code are as without `--trim`.
+  - `measure` and `response` accept it, and it changes nothing for them.
 - The mix isn't written to a terminal.
 - If standard input and output are the same ordinary file, `mix` writes nothing, starts no branch and
   ends with 2. A device or a socket may be on both sides. The rig tells by /proc/self/fd/0 and 1, and
@@ -94,6 +110,7 @@
 - Advice is given only if it lowers the worst loss by 1.0 dB or more.
   - The first branch keeps its delay and sign. No other moves by over 10 ms from the delay that it's lined
     up by now, which is its `--delay` if it has one, or to a delay that's longer than `--window`.
+  - There's none if a measured delay is longer than `--window`.
   - With two branches it's the best possible. Of equals it's the smallest move, then the one that keeps
     the sign, and then the shorter delay.
   - It can be pasted into a shell: a name is quoted if it needs to be, and one that starts with a dash is
