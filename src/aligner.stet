@@ -1,5 +1,5 @@
 // Holds each branch's output, behind its padding, until the other branches have caught up. A
-// position counts samples from the start of the mix.
+// position counts samples from the start of the mix, including any that trimming leaves out.
 import ./plans { Plan }
 import ./samples { Sample }
 
@@ -63,8 +63,12 @@ fn Lane.forget_before(edit self, position: Size) {
   @first = position
 }
 
-// Everything before `position` has been given out.
-pub type Aligner { lanes: List<Lane>, pub readonly position: Size }
+pub type Aligner {
+  lanes: List<Lane>,
+  pub readonly delay: Int,      // where the input's first sample belongs
+  start: Size,                  // What comes before this is left out.
+  pub readonly position: Size,  // The rest of what comes before this has been given out.
+}
   claim every lane in @lanes { lane.first <= @position <= lane.first + lane.kept.size }
 
 // Whether there's a part of this size from each lane, and each is right from that position on.
@@ -73,16 +77,29 @@ spec fn are_parts(parts: [List<Sample>], lanes: [Lane], from: Int, size: Int) ->
     and every i in 0..lanes.size { parts[i].size == size and lanes[i].is_part(parts[i], from) }
 }
 
-pub fn Aligner.new(plan: Plan) -> Aligner {
+// A trimmed mix starts where the input does. If the overall delay is negative, that takes more
+// padding.
+pub fn Aligner.new(plan: Plan, is_trimmed: Bool = false) -> Aligner {
   claim result.position == 0 and result.lanes.size == plan.padding.size
-  claim every i, lane in result.lanes { lane.padding == plan.padding[i] and lane.heard.size == 0 }
+  claim every i, lane in result.lanes {
+    lane.padding + plan.shifts[i] == result.delay and lane.heard.size == 0
+  }
 
-  Aligner { lanes: plan.padding.map(padding => Lane(padding)), position: 0 }
+  claim if is_trimmed {
+    result.start == result.delay
+  } else {
+    result.start == 0 and result.delay == plan.overall
+  }
+
+  delay = if is_trimmed { max(plan.overall, 0) } else { plan.overall }
+  lanes = plan.padding.map(padding => Lane(padding + delay - plan.overall))
+  Aligner { lanes, delay, start: if is_trimmed { delay } else { 0 }, position: 0 }
 }
 
 pub fn Aligner.add(edit self, branch: Int, sound: [Sample]) {
   require 0 <= branch < @lanes.size
   claim @position == old @position and @lanes.size == old @lanes.size
+  claim @start == old @start and @delay == old @delay
   claim every i, lane in @lanes {
     before = (old @lanes)[i]
     lane.padding == before.padding
@@ -99,8 +116,10 @@ pub fn Aligner.is_waiting_for(self, branch: Int) -> Bool { @lanes[branch].end() 
 
 // Returns each branch's next part, up to `limit` or as far as all of them have got.
 pub fn Aligner.take_ready(edit self, limit: Int) -> List<List<Sample>> {
-  // No sample is moved, skipped or given twice.
-  claim are_parts(result, old @lanes, old @position, @position - old @position)
+  // From the start on, no sample is moved, skipped or given twice.
+  spec next = max(old @position, old @start)
+  claim are_parts(result, old @lanes, next, max(@position, @start) - next)
+  claim @start == old @start and @delay == old @delay
   claim @lanes.size == old @lanes.size and every i, lane in @lanes {
     lane.padding == (old @lanes)[i].padding and lane.heard == (old @lanes)[i].heard
   }
@@ -110,7 +129,7 @@ pub fn Aligner.take_ready(edit self, limit: Int) -> List<List<Sample>> {
 
   var end = max(limit, @position)
   for lane in @lanes { end = min(end, lane.end()) }
-  from = @position
+  from = @start.clamp(@position, end)
   parts = @lanes.map(lane => lane.between(from, end))
   for edit lane in @lanes { lane.forget_before(end) }
   @position = end
@@ -122,17 +141,18 @@ pub data StoppedShort { branch: Int, missing: Int }
 // Returns each branch's last part, once they've all ended. Every branch has to have reached `due`,
 // where the input's last sample belongs. The parts go on from there for as long as any has sound.
 pub fn Aligner.finish(self, due: Int) -> List<List<Sample>> {
-  require @lanes.size > 0
+  require @lanes.size > 0 and @start <= max(due, 0)
+  spec next = max(@position, @start)
   claim fails == any lane in @lanes { lane.padding + lane.heard.size < due }
   claim if succeeds {
     result.size > 0
-      and are_parts(result, @lanes, @position, result[0].size)
-      and @position + result[0].size >= due
+      and are_parts(result, @lanes, next, result[0].size)
+      and next + result[0].size >= due
   }
 
   // Nothing that any branch has written is cut off, unless it's silence.
   claim if succeeds {
-    every lane in @lanes { lane.is_silent_from(@position + result[0].size) }
+    every lane in @lanes { lane.is_silent_from(next + result[0].size) }
   }
 
   var end = max(due, @position)
@@ -143,5 +163,5 @@ pub fn Aligner.finish(self, due: Int) -> List<List<Sample>> {
     end = max(end, lane.end_of_sound())
   }
 
-  @lanes.map(lane => lane.between(@position, end))
+  @lanes.map(lane => lane.between(max(@position, @start), end))
 }

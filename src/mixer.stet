@@ -24,7 +24,6 @@ pub data Outcome {
 
 type Mixer {
   format: Format,
-  overall_delay: Int,
   flush_size: Int,
   reaches: List<Int>,  // how far past the input's end each branch's output goes into the mix
   is_inverted: List<Bool>,
@@ -92,7 +91,6 @@ pub fn run(all: [Branch], measured: [Measurement], plan: Plan, setup: Setup) -> 
   flush_size = flush_sizes.max() else panic("there's a branch")
   var mixer = Mixer {
     format: setup.format,
-    overall_delay: plan.overall,
     flush_size,
     reaches: List.filled_by(measured.size, i => flush_size - measured[i].advance(plan.shifts[i])),
     is_inverted: measured.map(branch => branch.is_inverted),
@@ -130,8 +128,8 @@ spec fn pushes_out_window(silence: Int, need: Need, window: Int) -> Bool {
   }
 }
 
-// The size of the mix that carries all of the input so far.
-fn Mixer.due(self) -> Int { @input_size + @overall_delay }
+// The position that the mix has to reach, to carry all of the input so far.
+fn Mixer.due(self) -> Int { @input_size + @aligner.delay }
 
 fn Mixer.step(edit self) {
   if @wants_input() {
