@@ -38,6 +38,7 @@ data Options {
   rate: Rate?,  // samples per second, for a response or to show milliseconds too
   delay: List<StatedDelay>,  // line this branch up by this delay, whatever the probes find
   invert: List<Text>,  // subtract this branch instead of adding it
+  trim: Bool,  // take the overall delay off the mix, so that it's in step with the input
   level: ClickLevel?,  // each click's size in dB of full scale, in place of half of full scale
   probes: ProbeCount = 5,  // how many clicks to send through each branch
   window: Window = 32768,  // how many samples of silence follow each click
@@ -195,7 +196,7 @@ fn mix(all: [Branch], options: Options) -> u8 {
   planned = plans.make(measured)
   io.print_error(report.text(measured, planned, options.rate))
   plan = planned else return delay_varies
-  outcome = mixer.run(all, measured, plan, options.setup())
+  outcome = mixer.run(all, measured, plan, options.setup(), options.trim)
   for line in report.warnings(outcome) { io.print_error(line) }
   if outcome.endings.any(((_, ending)) => ending.is_cut_off) { return branch_failed }
   if not outcome.silent.is_empty() { return branch_failed }

@@ -850,6 +850,101 @@ test "--level is a whole number from -60 to -1" with scenarios {
   })
 }
 
+test "with --trim, branches that only delay give each sample where the recording has it" (
+  first: Delay,
+  others: (Delay?, Delay?),
+  input: List<i8>,
+) with scenarios {
+  delays = [some(first), others.0, others.1].filter_map(delay => delay)
+  var arguments = "--trim"
+  for index, delay in delays {
+    arguments.add(" b{index}='{delay.kind.name}={delay.samples} block={Int(delay.block) + 1}'")
+  }
+
+  sound = input.map(sample => Int(sample))
+  with_filters(main, () => {
+    expect run_mix(arguments, to_bytes(sound))
+      == Mixed { sound: sound.map(sample => sample * delays.size) }
+  })
+}
+
+test "--trim makes up for a negative delay with silence, up to the recording's length"
+    with scenarios {
+  with_filters(main, () => {
+    size = each(0..=5)
+    expect run_mix("--trim a=skip=2 b=skip=3", to_bytes([1, 2, 3, 4, 5][..size]))
+      == Mixed { sound: [0, 0, 3, 8, 10][..size] }
+  })
+}
+
+test "--trim follows --delay, and doesn't count the wait for input" with scenarios {
+  with_filters(main, () => {
+    expect run_mix("--trim --delay a=3 a='delay=2 block=64'", to_bytes([1, 2, 3]))
+      == Mixed { sound: [2, 3, 0] }
+  })
+}
+
+test "samples that --trim leaves out don't count as clipped" with scenarios {
+  with_filters(main, () => {
+    arguments = "--trim --delay a=2 --delay b=2 a=gain=1 b=gain=1"
+    expect run_mix(arguments, to_bytes([20000, 20000, 5])) == Mixed { sound: [10, 0, 0] }
+    expect run_mix(arguments, to_bytes([20000, 20000, 20000]))
+      == Mixed { sound: [32767, 0, 0], complaint: "The mix is clipped at 1 sample." }
+  })
+}
+
+test "--trim holds live input back no longer" with scenarios {
+  with_filters(main, () => {
+    process = start_command("mix --trim --window 600 a='delay=1 block=4' b=gain=10")
+    process.type_bytes(to_bytes([1, 2, 3, 4, 5]))
+    expect becomes_true(1m, () => from_bytes(process.stdout_bytes()) == [11, 22, 33])
+    process.close_input()
+    expect process.wait_for_exit(1m) == 0
+    expect from_bytes(process.stdout_bytes()) == [11, 22, 33, 44, 55]
+  })
+}
+
+test "the silence for a negative delay keeps pace with live input" with scenarios {
+  with_filters(main, () => {
+    process = start_command("mix --trim --window 600 a=skip=3")
+    expect process.wait_for_exit(1h) is none and process.stdout_bytes().is_empty()
+    process.type_bytes(to_bytes([1, 2]))
+    expect becomes_true(1m, () => from_bytes(process.stdout_bytes()) == [0, 0])
+    process.type_bytes(to_bytes([3, 4]))
+    expect becomes_true(1m, () => from_bytes(process.stdout_bytes()) == [0, 0, 0, 4])
+    process.close_input()
+    expect process.wait_for_exit(1m) == 0
+    expect from_bytes(process.stdout_bytes()) == [0, 0, 0, 4]
+  })
+}
+
+test "--trim changes no report, and hides no failure" with scenarios {
+  with_filters(main, () => {
+    (branch, exit_code) = each(
+      ("b=gain=1", 0),
+      ("b=stop=20000", 1),
+      ("b=gain=0 --delay b=0", 1),
+      ("b=lose=5000", 3),
+      ("b=lose=20000", 3),
+    )
+    input = to_bytes(List.filled(20001, 1))
+    arguments = "--probes 2 --window 600 a=delay=5 {branch}"
+    plain = start_command("mix {arguments}", piped_input: input)
+    trimmed = start_command("mix --trim {arguments}", piped_input: input)
+    expect plain.wait_for_exit(1h) == exit_code and trimmed.wait_for_exit(1h) == exit_code
+    expect trimmed.stderr() == plain.stderr()
+  })
+}
+
+test "--trim changes nothing for measure and response, and takes no value" with scenarios {
+  with_filters(main, () => {
+    command = "{each("measure", "response")} --rate 1000 --window 16 a=delay=2 b=gain=-1"
+    trimmed = run_command("{command} --trim")
+    expect trimmed.exit_code == 0 and trimmed == run_command(command)
+    expect run_command("{command} --trim=2").exit_code == 2
+  })
+}
+
 // Uses few and short probes, as `run_mix` does.
 fn run_response(arguments: Str, rate: Int = 1000, window: Int = 600) -> CommandResult {
   run_command("response --probes 2 --rate {rate} --window {window} {arguments}")

@@ -38,7 +38,13 @@ type Mixer {
 
 // There's no timeout, since live input may pause, and a branch may think for as long as its input
 // calls for.
-pub fn run(all: [Branch], measured: [Measurement], plan: Plan, setup: Setup) -> Outcome {
+pub fn run(
+  all: [Branch],
+  measured: [Measurement],
+  plan: Plan,
+  setup: Setup,
+  is_trimmed: Bool,
+) -> Outcome {
   require plan.shifts.size == measured.size
   claim before Mixer.end_input(ending) {
     every branch in measured {
@@ -96,7 +102,7 @@ pub fn run(all: [Branch], measured: [Measurement], plan: Plan, setup: Setup) -> 
     is_inverted: measured.map(branch => branch.is_inverted),
     pipes: Pipes.start(all, setup, :shown, forever),
     tails: all.map(_ => Tail()),
-    aligner: Aligner(plan),
+    aligner: Aligner(plan, is_trimmed),
     input: Decoder(setup.format),
   }
 

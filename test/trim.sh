@@ -1,0 +1,54 @@
+#!/bin/sh
+# Puts the mix of real branches in step with the recording.
+set -eu
+. "$(dirname "$0")/helpers.sh"
+cp "$(dirname "$0")/fir.py" .
+
+# Takes the recording and the mix as printf formats, and then the rest of the command line.
+expect_trimmed() {
+  printf "$1" > in
+  printf "$2" > expected
+  shift 2
+  expect_exit 0 "$PROGRAM" mix --trim "$@" < in
+  cmp out expected
+}
+
+late='late=head -c 4 /dev/zero; cat'
+expect_trimmed '\1\0\2\0\3\0\0\0' '\2\0\4\0\6\0\0\0' "$late" 'blocks=dd bs=512 iflag=fullblock status=none'
+expect_line err '^Overall delay: 2 samples, set by late.$'
+
+expect_trimmed '\0\0\0?\0\0\0@' '\0\0\0?\0\0\0@' --format f32 'late=head -c 2000 /dev/zero; cat'
+expect_line err '^Overall delay: 500 samples, set by late.$'
+
+expect_trimmed '' '' dry=cat "$late"
+
+drop='dd bs=2 iflag=fullblock status=none > /dev/null'
+expect_trimmed '\1\0\2\0\3\0\4\0' '\0\0\0\0\3\0\4\0' early="$drop count=2; cat"
+expect_trimmed '\5\0\6\0' '\0\0\0\0' early="$drop count=3; cat"
+
+# The mix is 2, 12, 17, 4 before it's trimmed.
+expect_trimmed '\10\0\20\0\4\0' '\14\0\21\0\4\0' soft='python3 fir.py 0.25 1'
+
+expect_trimmed '\50\0\24\0\5\0' '\24\0\17\0\5\0' --delay late=3 --invert late dry=cat "$late"
+
+expect_exit 0 "$PROGRAM" measure --trim dry=cat "$late"
+diff - out <<'END'
+branch  delay  input needed  padding
+dry         0             1        2
+late        2             1        0
+
+Overall delay: 2 samples, set by late.
+With the wait for input: at least 2 samples, set by late.
+END
+
+# Half an hour at 16 kHz, with a delay that's longer than a pipe's chunk.
+python3 - <<'END'
+import random
+from array import array
+random.seed(1)
+sound = [random.randint(-10000, 10000) for _ in range(28_801)]
+open("in", "wb").write(array("h", sound).tobytes() * 1000)
+open("expected", "wb").write(array("h", (2 * x for x in sound)).tobytes() * 1000)
+END
+cat in | expect_exit 0 "$PROGRAM" mix --trim --window 100000 dry=cat late='head -c 140002 /dev/zero; cat'
+cmp out expected
