@@ -893,6 +893,87 @@ test "samples that --trim leaves out don't count as clipped" with scenarios {
   })
 }
 
+fn overhang(extra: Str, name: Str = "b") -> Text {
+  "The mix is {extra} longer than the recording: {name} was still sounding."
+}
+
+test "--trim keeps any branch's ringing past the recording, and says so" with scenarios {
+  with_filters(main, () => {
+    branches = each("a=gain=1 b='delay=2 echo=3'", "a=delay=2 b=echo=3")
+    expect run_mix("--trim {branches}", to_bytes([10, 20]))
+      == Mixed { sound: [20, 40, 0, 5, 10], complaint: overhang("3 samples") }
+    expect run_mix("--trim {branches}", to_bytes([10, 20, 0, 0]))
+      == Mixed { sound: [20, 40, 0, 5, 10], complaint: overhang("1 sample") }
+    expect run_mix("--trim {branches}", to_bytes([10, 20, 0, 0, 0]))
+      == Mixed { sound: [20, 40, 0, 5, 10] }
+  })
+}
+
+test "--trim keeps an end that a short --delay makes late, and keeps it in step" with scenarios {
+  with_filters(main, () => {
+    expect run_mix("--trim --delay b=1 b=delay=2", to_bytes([1, 2]))
+      == Mixed { sound: [0, 1, 2], complaint: overhang("1 sample") }
+    expect run_mix("--trim --delay b=-3 b=gain=1", to_bytes([1, 2]))
+      == Mixed { sound: [0, 0, 0, 1, 2], complaint: overhang("3 samples") }
+  })
+}
+
+test "ringing past the window fails a trimmed mix too" with scenarios {
+  with_filters(main, () => {
+    expect run_mix("--trim a=delay=5 b=ring=60", to_bytes([1000]), window: 100)
+      == Mixed { exit_code: 1, sound: [2000] + List.filled(59, 0) + [200], complaint: b_is_cut_off }
+  })
+}
+
+test "noise doesn't make a trimmed mix longer, or hide a louder end" with scenarios {
+  with_filters(main, () => {
+    expect run_mix("--trim b=hiss=3", to_bytes([1000]), window: 16) == Mixed { sound: [1003] }
+    expect run_mix("--trim b='hiss=3 echo=1'", to_bytes([12]), window: 16) == Mixed { sound: [15] }
+
+    hiss = [0, 0, 0, 0, 0, 3, 0, 0, 0, 0, 0, 0, 3]
+    expect run_mix("--trim b='hiss=3 echo=1'", to_bytes([14]), window: 16)
+      == Mixed { sound: [17, 7] + hiss, complaint: overhang("14 samples") }
+
+    // One branch's noise hides nothing of another's.
+    expect run_mix("--trim a=hiss=3 b=echo=1", to_bytes([2]), window: 16)
+      == Mixed { sound: [7, 1] + hiss, complaint: overhang("14 samples") }
+  })
+}
+
+test "a stuck level doesn't make a trimmed mix longer, or hide a louder end" with scenarios {
+  with_filters(main, () => {
+    complaint = "The mix ends while b is stuck at a faint, steady level."
+    expect run_mix("--trim b=stick=4", to_bytes([1000]), window: 16)
+      == Mixed { sound: [1004], complaint }
+    expect run_mix("--trim b='stick=4 echo=1'", to_bytes([2]), window: 16)
+      == Mixed { sound: [6, 5] + List.filled(16, 4), complaint }
+  })
+}
+
+test "ringing that cancels doesn't make a trimmed mix longer" with scenarios {
+  with_filters(main, () => {
+    expect run_mix("--trim --invert b a='delay=1 echo=2' b=echo=2 c=gain=1", to_bytes([10, 20]))
+      == Mixed { sound: [10, 20] }
+  })
+}
+
+test "an empty recording gives an empty trimmed mix, whatever the branch gives" with scenarios {
+  with_filters(main, () => {
+    branch = each("delay=5", "skip=5", "hiss=3", "thump=500", "delay=2 thump=500 at=3")
+    expect run_mix("--trim b='{branch}'", []) == Mixed { sound: [] }
+  })
+}
+
+test "a trimmed mix is written before half a sample is reported" with scenarios {
+  with_filters(main, () => {
+    expect run_mix("--trim a='delay=1 echo=1'", [8, 0, 9]) == Mixed {
+      exit_code: 2,
+      sound: [8, 4],
+      complaint: "bands: the input ends in the middle of a sample",
+    }
+  })
+}
+
 test "--trim holds live input back no longer" with scenarios {
   with_filters(main, () => {
     process = start_command("mix --trim --window 600 a='delay=1 block=4' b=gain=10")
@@ -1081,6 +1162,41 @@ test "the sum is what a mix really gives with the same options" (
     for row in rows[1..] {
       cells = row.words().map(cell => cell.to_float() else panic("each cell is a number"))
       expect (cells[all.size + 1] - gain_of(mixed.sound, cells[0])).abs() < 0.0501
+    }
+  })
+}
+
+// What --trim should make of a mix whose branches have no noise, going by its report.
+fn trim_by_hand(mix: [Int], report: Str, recording_size: Int) -> List<Int> {
+  line = report.cut_text("Overall delay: ").1 else panic("there's a report")
+  delay = line.cut(' ').0.to_int() else panic("the delay is a number")
+  var moved = if delay >= 0 { copy mix[delay..] } else { List.filled(-delay, 0) + mix }
+  while moved.size > recording_size and moved.last() == 0 { _ = moved.pop() }
+  moved
+}
+
+test "a trimmed mix is the plain one, moved by the overall delay, and loses none of its end" (
+  first: Linear,
+  second: Linear?,
+  input: List<i8>,
+) with scenarios {
+  set_time_limit(120s)
+
+  all = [some(first), second].filter_map(branch => branch)
+  arguments = linear_options(all) + linear_branches(all)
+  recording = to_bytes(input.map(sample => Int(sample)))
+  with_filters(main, () => {
+    report = run_command("measure --probes 2 --window {linear_window} {arguments}").stdout
+    plain = run_mix(arguments, recording, linear_window)
+    trimmed = run_mix("--trim {arguments}", recording, linear_window)
+    expected = trim_by_hand(plain.sound, report, input.size)
+    expect trimmed.exit_code == 0 and trimmed.sound.starts_with(expected)
+    if expected.size == input.size {
+      expect trimmed == Mixed { sound: expected }
+    } else {
+      // Where the last of the ringing cancels, a mix ends in silence.
+      expect trimmed.sound[expected.size..].all(sample => sample == 0)
+      expect trimmed.complaint.starts_with("The mix is {trimmed.sound.size - input.size} sample")
     }
   })
 }

@@ -20,7 +20,11 @@ pub data Outcome {
   slips: List<(Text, Int)>,  // the branches that gained or lost samples, and how many they gained
   endings: List<(Text, Ending)>,  // for every branch
   silent: List<Text>,  // the branches whose delay is unknown, and that gave only zeros
+  overhang: Overhang?,
 }
+
+// How far a trimmed mix goes on past the recording, and the first branch that was still sounding.
+pub data Overhang { samples: Int, name: Text }
 
 type Mixer {
   format: Format,
@@ -112,9 +116,6 @@ pub fn run(
     fail BranchError { name: all[e.branch].name, problem: :stopped_short(e.missing) }
   }
 
-  mixer.write(last_parts)
-  if mixer.input.is_mid_sample() { fail InputError.half_sample }
-
   var slips = List<(Text, Int)>(), endings = List<(Text, Ending)>(), silent = List<Text>()
   for index, branch in measured {
     if branch.slip(mixer.pipes.surplus(index)) is some(gained) { slips.push((branch.name, gained)) }
@@ -122,7 +123,32 @@ pub fn run(
     if branch.seems_dead(mixer.tails[index]) { silent.push(branch.name) }
   }
 
-  Outcome { clipped: mixer.clipped, slips, endings, silent }
+  // The steps have written all that was due, so the last parts come after the recording's end.
+  overhang = if is_trimmed { mixer.overhang(last_parts, measured, endings) } else { none }
+  if not is_trimmed or overhang is not none { mixer.write(last_parts) }
+  if mixer.input.is_mid_sample() { fail InputError.half_sample }
+
+  Outcome { clipped: mixer.clipped, slips, endings, silent, overhang }
+}
+
+// Returns none if the mix can do without these last parts, since that cuts off no branch's end. An
+// empty recording has no end to keep, and bands that add up to a plain delay ring only to cancel.
+fn Mixer.overhang(
+  self,
+  parts: [List<Sample>],
+  measured: [Measurement],
+  endings: [(Text, Ending)],
+) -> Overhang? {
+  if @input_size == 0 { return none }
+  sum = @format.add(parts, @is_inverted).sound
+  if tails.is_quiet(@format, @format.loudest(sum), noise: 0) { return none }
+  for index, branch in measured {
+    if not @tails[index].is_background(@format, parts[index], branch.noise, endings[index].1) {
+      return Overhang { samples: sum.size, name: branch.name }
+    }
+  }
+
+  none
 }
 
 // Whether this much silence gets a whole window out of a branch, wherever the input ends, and even

@@ -99,6 +99,11 @@ pub fn warnings(outcome: Outcome) -> List<Text> {
     "The delay of {name} didn't hold during the mix: it {change} or more."
   })
 
+  if outcome.overhang is some(overhang) {
+    extra = length(overhang.samples, none)
+    lines.push("The mix is {extra} longer than the recording: {overhang.name} was still sounding.")
+  }
+
   lines += outcome.endings.filter_map(((name, ending)) => ending_warning(name, ending))
   lines += outcome.silent.map(name => "The output of {name} was silent all through the mix.")
   if outcome.clipped > 0 {

@@ -63,6 +63,19 @@ pub fn Tail.ending(self, format: Format, noise: Level, window: Size) -> Ending {
   if is_faint and is_steady(format, @overrun, peak) { :stuck } else { :sounding }
 }
 
+// Whether some of the branch's output is no more than it would go on giving for ever, as noise or
+// as the level that it's stuck at.
+pub fn Tail.is_background(
+  self,
+  format: Format,
+  sound: [Sample],
+  noise: Level,
+  ending: Ending,
+) -> Bool {
+  peak = format.loudest(sound)
+  is_quiet(format, peak, noise) or (ending is :stuck and peak <= format.loudest(@overrun))
+}
+
 // A stuck filter may hum, so this asks only that each eighth of the sound reaches the peak.
 fn is_steady(format: Format, sound: [Sample], peak: Level) -> Bool {
   parts = min(8, sound.size)

@@ -27,3 +27,9 @@ expected = [0] * 48 + list(sound) + [0] * 48
 error = max(abs(a - b) for a, b in zip(mix, expected))
 assert error < 1e-6, error
 END
+
+# The bands' ringing cancels, so the trimmed mix is no longer than the recording.
+mv out untrimmed
+expect_exit 0 "$PROGRAM" mix --trim --format f32 --window 1024 \
+  low='python3 band.py low' mid='python3 band.py mid' high='python3 band.py high' < in
+tail -c +$((4 * 48 + 1)) untrimmed | head -c $((4 * 20001)) | cmp - out

@@ -45,6 +45,10 @@ expect_exit 0 "$PROGRAM" mix a=cat b='python3 filter.py noisy 0.5' < s16
 expect_exit 1 "$PROGRAM" mix --delay b=0 a=cat b='python3 filter.py noisy 0.9999' < s16
 expect_line err '^The end of b is cut off: '
 
+# Noise doesn't make a trimmed mix longer.
+expect_exit 0 "$PROGRAM" mix --trim a=cat b='python3 filter.py noisy 0' < s16
+expect_size 2
+
 # Rounding holds this one at 50 for ever.
 expect_exit 0 "$PROGRAM" mix a=cat b='python3 filter.py fixed 0.99' < s16
 expect_line err '^The mix ends while b is stuck at a faint, steady level.$'

@@ -31,6 +31,10 @@ expect_trimmed '\10\0\20\0\4\0' '\14\0\21\0\4\0' soft='python3 fir.py 0.25 1'
 
 expect_trimmed '\50\0\24\0\5\0' '\24\0\17\0\5\0' --delay late=3 --invert late dry=cat "$late"
 
+# This filter's last sample comes after the recording's, and isn't cut off.
+expect_trimmed '\10\0\20\0\4\0' '\14\0\23\0\10\0\1\0' soft='python3 fir.py 0.25 1 0.25'
+expect_line err '^The mix is 1 sample longer than the recording: soft was still sounding.$'
+
 expect_exit 0 "$PROGRAM" measure --trim dry=cat "$late"
 diff - out <<'END'
 branch  delay  input needed  padding
