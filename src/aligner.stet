@@ -91,6 +91,18 @@ pub fn Aligner.new(plan: Plan, is_trimmed: Bool = false) -> Aligner {
     result.start == 0 and result.delay == plan.overall
   }
 
+  // In a trimmed mix, what a branch has made of the input's sample `at` is sample `at` again.
+  claim if is_trimmed {
+    every i, lane in result.lanes {
+      every output: List<Sample> {
+        every at: Size {
+          padded(lane.padding, output, result.start + at)
+            == (output.get(at + plan.shifts[i]) else 0)
+        }
+      }
+    }
+  }
+
   delay = if is_trimmed { max(plan.overall, 0) } else { plan.overall }
   lanes = plan.padding.map(padding => Lane(padding + delay - plan.overall))
   Aligner { lanes, delay, start: if is_trimmed { delay } else { 0 }, position: 0 }
@@ -123,6 +135,9 @@ pub fn Aligner.take_ready(edit self, limit: Int) -> List<List<Sample>> {
   claim @lanes.size == old @lanes.size and every i, lane in @lanes {
     lane.padding == (old @lanes)[i].padding and lane.heard == (old @lanes)[i].heard
   }
+
+  // It never goes back, or on past the limit.
+  claim old @position <= @position <= max(limit, old @position)
 
   // Nothing that's ready is held back.
   claim @position >= limit or any lane in @lanes { lane.padding + lane.heard.size == @position }

@@ -69,6 +69,14 @@ pub fn run(
     writing.is_inverted == measured.map(branch => branch.is_inverted)
   }
 
+  // The mix is trimmed only if that was asked for, and only then are its last parts ever left out.
+  claim before Aligner.new(_, trims) { trims == is_trimmed }
+  claim if succeeds {
+    after Aligner.finish(_, _) returned parts {
+      Mixer.write(_, parts) called or (is_trimmed and Mixer.overhang(_, parts, _, _) returned none)
+    }
+  }
+
   // A branch that fails or stops short fails the mix, and so does a write.
   claim if succeeds { Pipes.next never failed and io.write_stdout never failed }
   claim if succeeds {
@@ -139,6 +147,22 @@ fn Mixer.overhang(
   measured: [Measurement],
   endings: [(Text, Ending)],
 ) -> Overhang? {
+  require parts.size == measured.size
+
+  // No s16 branch's end is left out if it's over twice the branch's noise, unless the branch is
+  // stuck, the recording is empty, or there's nothing to hear in the sum.
+  claim if @format is :s16 and result is none and @input_size != 0 {
+    tails.is_within(@format.add(parts, @is_inverted).sound, 0) or every i, branch in measured {
+      endings[i].1 is :stuck or tails.is_within(parts[i], 2 * branch.noise)
+    }
+  }
+
+  // Nor is the mix made longer for an empty recording, or for noise alone.
+  claim if result is some(overhang) { @input_size != 0 and overhang.samples == parts[0].size }
+  claim if @format is :s16 and result is not none {
+    any i, branch in measured { not tails.is_within(parts[i], 2 * branch.noise) }
+  }
+
   if @input_size == 0 { return none }
   sum = @format.add(parts, @is_inverted).sound
   if tails.is_quiet(@format, @format.loudest(sum), noise: 0) { return none }

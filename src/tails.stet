@@ -72,6 +72,13 @@ pub fn Tail.is_background(
   noise: Level,
   ending: Ending,
 ) -> Bool {
+  claim if format is :s16 and ending is not :stuck { result == is_within(sound, 2 * noise) }
+  claim if format is :s16 and result {
+    every level: Size {
+      if is_within(@overrun, level) { is_within(sound, max(2 * noise, level)) }
+    }
+  }
+
   peak = format.loudest(sound)
   is_quiet(format, peak, noise) or (ending is :stuck and peak <= format.loudest(@overrun))
 }
@@ -84,7 +91,7 @@ fn is_steady(format: Format, sound: [Sample], peak: Level) -> Bool {
   }
 }
 
-spec fn is_within(sound: [Sample], level: Int) -> Bool {
+pub spec fn is_within(sound: [Sample], level: Int) -> Bool {
   every sample in sound { -level <= sample <= level }
 }
 
