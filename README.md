@@ -46,10 +46,10 @@ delays by two samples, and the other works on blocks of 256:
         blocks='dd bs=512 iflag=fullblock status=none' 2> /dev/null | od -An -td2
           0      0      2      4      6
 
-When the input ends, the rig sends silence to push out what's still inside the filters. So the mix is
-longer than the input by the overall delay, and by any ringing after that. **A branch's whole response,
-with its delay, has to fit in `--window`,** which is 32,768 samples unless you raise it. Its peak should
-come in the first three quarters.
+When the input ends, the rig sends silence to push out what's still inside the filters. So without
+`--trim`, the mix is longer than the input by the overall delay, and by any ringing after that. **A
+branch's whole response, with its delay, has to fit in `--window`,** which is 32,768 samples unless you
+raise it. Its peak should come in the first three quarters.
 
 To check that it did, the rig sends as much silence again, and listens. If a branch is still sounding,
 the rig says that its end is cut off, and exits with 1. Run it again with a larger `--window`. A
@@ -88,6 +88,28 @@ click to be trusted, and nothing is mixed. A larger `--window` shows either as a
 To learn what count to expect, `mix` runs each branch once or twice more than `measure` does, and a few
 more times if it slips. A pipeline of three or more stages that each drop a last block can, rarely, be
 taken for a slip. More `--probes` make that rarer.
+
+## Lining the mix up with the recording
+`--trim` takes the overall delay off, so that sample n of the mix belongs with sample n of the recording,
+and the two are of the same length:
+
+    $ printf '\1\0\2\0\3\0' | bands mix --trim late='head -c 4 /dev/zero; cat' \
+        blocks='dd bs=512 iflag=fullblock status=none' 2> /dev/null | od -An -td2
+          2      4      6
+
+It leaves out as many samples as the report's overall delay, whatever they hold, and they don't count as
+clipped. If that delay is negative, the mix starts with silence instead. Live input comes out as soon as
+it does without `--trim`, and the report and the exit code are the same. `measure` and `response` accept
+the option, and ignore it.
+
+**A branch's end is still never cut off.** If one is sounding when the recording ends, as most filters
+are unless it ends in silence, the mix goes on as far as it would without `--trim`, and the rig says so:
+
+    The mix is 300 samples longer than the recording: reverb was still sounding.
+
+All of the extra samples come last. To get equal lengths, end the recording with enough silence, or drop
+them afterward with `truncate -r recording mix`. A branch's own noise, a faint level that it's stuck at,
+and ringing whose sum is silent don't make the mix longer. An empty recording always gives an empty mix.
 
 ## Finding where the bands cancel
 Bands whose peaks are lined up can still cancel each other. `response` measures in the same way, and
@@ -161,7 +183,15 @@ Proved, for every input:
 - **Padding** brings every branch to the overall delay, which is that of the first of the slowest
   branches. So branches that only delay the sound by those amounts line up to the exact sample.
 - **The aligner,** which holds the branches' output, moves, skips and repeats no sample, however that
-  output arrives. At the end it drops only silence, and it refuses a branch that has stopped short.
+  output arrives, apart from the start that `--trim` leaves out. At the end it drops only silence, and it
+  refuses a branch that has stopped short.
+- **Trimming.** With `--trim`, the aligner puts each sample of a branch that only delays the sound, by
+  the delay that it's lined up by, exactly where the recording has it. A mix that succeeds has written
+  the aligner's last parts, unless it's trimmed and the check for a sounding branch finds none. For
+  s16, that check finds none only if the recording is empty, the sum of those parts is all zeros, or each
+  branch is stuck or within twice its noise. It finds one only if some branch is over twice its noise.
+  That those parts begin where the recording ends, and so the mix's length, is only tested. So are the
+  check for f32 and the count of clipped samples.
 - **Samples.** s16 samples are read and written exactly, wherever a pipe's chunks end. An s16 sum, with
   any inverted branches subtracted, is exact if it fits, and is otherwise held at full scale. A branch's
   measurement is marked as inverted if and only if `--invert` names it.
