@@ -126,6 +126,10 @@ pub fn run(
 
   var slips = List<(Text, Int)>(), endings = List<(Text, Ending)>(), silent = List<Text>()
   for index, branch in measured {
+    // This keeps the proof quick.
+    invariant endings.size == index and Tail.ending.calls.size == index
+    invariant every i, named in endings { Tail.ending.calls[i].result == named.1 }
+
     if branch.slip(mixer.pipes.surplus(index)) is some(gained) { slips.push((branch.name, gained)) }
     endings.push((branch.name, mixer.tails[index].ending(setup.format, branch.noise, setup.window)))
     if branch.seems_dead(mixer.tails[index]) { silent.push(branch.name) }
