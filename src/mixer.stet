@@ -126,9 +126,10 @@ pub fn run(
 
   var slips = List<(Text, Int)>(), endings = List<(Text, Ending)>(), silent = List<Text>()
   for index, branch in measured {
-    // This keeps the proof quick.
-    invariant endings.size == index and Tail.ending.calls.size == index
-    invariant every i, named in endings { Tail.ending.calls[i].result == named.1 }
+    // Without this, only a long search proves that each check's finding is passed on.
+    invariant endings.size == index
+      and Tail.ending.calls.size == index
+      and every i, named in endings { Tail.ending.calls[i].result == named.1 }
 
     if branch.slip(mixer.pipes.surplus(index)) is some(gained) { slips.push((branch.name, gained)) }
     endings.push((branch.name, mixer.tails[index].ending(setup.format, branch.noise, setup.window)))
