@@ -170,48 +170,47 @@ A mix of three branches takes about 10 MB of memory however long it is. More bra
 take more. If a branch reads all its input before it answers, the others' output waits in memory.
 
 ## What's proved, and what's only tested
+The proofs cover the rig's steps one at a time. Most of what joins them is only tested, so there's no
+proof that the whole mix is right.
+
 Proved, for every input:
 - **Finding a click.** An s16 click that comes back as a single sample, before the last quarter
-  window, is found at exactly that sample. For f32, turning samples into the levels that this search
-  reads is only tested.
-- **Probing.** A branch gets as many probes as you asked for. Each one's finding is kept, as the
+  window, is found at exactly that sample.
+- **Probing.** A branch gets as many probes as you asked for, and each one counts. Its delay is the
   distance from where its click was put to where it was found. A click that isn't found fails the run,
   unless the branch has a `--delay`.
-- **Planning.** A branch is lined up by a delay that every probe found, or that you stated for it.
-  There's a plan if and only if each branch has such a delay. So a branch whose click wasn't found is
-  only ever lined up by a delay that you stated.
+- **Choosing a delay.** A branch is only ever lined up by a delay that every probe found, or that you
+  stated for it. If every branch has such a delay, they can all be lined up. That a `--delay` is never
+  overlooked is only tested.
 - **Padding** brings every branch to the overall delay, which is that of the first of the slowest
   branches. So branches that only delay the sound by those amounts line up to the exact sample.
-- **The aligner,** which holds the branches' output, moves, skips and repeats no sample, however that
-  output arrives, apart from the start that `--trim` leaves out. At the end it drops only silence, and it
-  refuses a branch that has stopped short.
-- **Trimming.** With `--trim`, the aligner puts each sample of a branch that only delays the sound, by
-  the delay that it's lined up by, exactly where the recording has it. A mix that succeeds has written
-  the aligner's last parts, unless it's trimmed and the check for a sounding branch finds none. For
-  s16, that check finds none only if the recording is empty, the sum of those parts is all zeros, or each
-  branch is stuck or within twice its noise. It finds one only if some branch is over twice its noise.
-  That those parts begin where the recording ends, and so the mix's length, is only tested. So are the
-  check for f32 and the count of clipped samples.
-- **Samples.** s16 samples are read and written exactly, wherever a pipe's chunks end. An s16 sum, with
-  any inverted branches subtracted, is exact if it fits, and is otherwise held at full scale. A branch's
-  measurement is marked as inverted if and only if `--invert` names it.
-- **Advice.** The worst loss is the largest of those worked out for the pitches that count. Worked out
-  again with the advised delays and signs, it's what was promised, and at least 1.0 dB lower. `mix`
-  never looks for advice. Working out the loss at a pitch is only tested.
-- **The end.** The first stretch of silence is long enough to push a whole window out of any branch
-  whose blocks are no longer than was measured, even if it drops its last block. If its input needed is
-  unknown or over a window, the stretch is at least two windows. Twice that much is queued for the
-  branches. The end that's set for each branch's part is never before its delay has passed, or before
-  the window has, less any samples by which it moves the sound earlier.
-- **After the end.** Output that's kept from the aligner is kept for the last check. For s16, that
-  check passes it without a word only if no sample is over twice the branch's noise, and with just a
-  warning only if none is over 1% of full scale. Measuring the noise, telling a steady level from a
-  passing sound, and the check for f32 are only tested.
-- **Counting.** A branch isn't accused of slipping if its count is one that it was measured to have, or,
-  if it drops or fills blocks, is within two blocks, less two samples, of one. A steady branch with a
-  block of one sample and one measured count is accused of any difference, with or without `--delay`.
-  Measuring those counts without a slip in them is only tested, and so is that a plain delay stays
-  within the allowance.
+- **Lining up** moves, skips and repeats no sample, however a branch's output arrives, apart from the
+  start that `--trim` leaves out. At the end it drops only silence, and it refuses a branch that hasn't
+  got as far as the mix has to go. Working out how far that is, and so the mix's length, is only tested.
+- **Trimming.** With `--trim`, a branch that only delays the sound, by the delay that it's lined up by,
+  has each sample put exactly where the recording has it.
+- **A trimmed end.** Only `--trim` leaves out the sound that's left once the mix has gone as far as it
+  has to. For s16, it does so only if the recording is empty, that sound adds up to silence, or every
+  branch is stuck at a faint level or within twice its noise. It keeps that sound only if some branch is
+  over twice its noise. That a stuck branch's louder end is kept is only tested.
+- **Samples.** s16 samples are turned into numbers and back exactly, wherever a pipe's chunks end. An s16
+  sum is exact if it fits, and is otherwise held at full scale. Just the branches that `--invert` names
+  are subtracted.
+- **Advice.** The worst loss is the largest at any pitch that counts. Worked out again with the advised
+  delays and signs, it's what was promised, and at least 1.0 dB lower. `mix` never looks for advice.
+  Working out each pitch's loss, and whether it counts, is only tested.
+- **Pushing out the end.** The silence after the recording is long enough to push a whole window out of
+  a branch, even one that drops its last block, if its blocks are no longer than was measured. If its
+  input needed is unknown or over a window, the silence is at least two windows. As much again is queued,
+  to check the end by. The rig never sets a branch's end before its delay and the window have both
+  passed. A negative delay shortens that window by as much.
+- **Checking the end.** All that a branch writes after that is checked. For s16, it passes without a
+  word only if no sample is over twice the branch's noise, and with just a warning only if none is over
+  1% of full scale.
+- **Counting samples.** A branch isn't accused of slipping if it ends with as many extra or missing
+  samples as in a run that measured it. One that drops or fills blocks may be off by two measured blocks,
+  less two samples. A steady branch whose block is one sample, and whose runs all agreed, is accused of
+  any difference, with or without `--delay`.
 - **The recording.** `mix` starts no branch and writes no sample unless its check for one file on both
   sides has passed. The check itself is only tested.
 - **Success.** A mix succeeds only if no write failed, no branch was seen to end badly or stop short,
@@ -219,14 +218,19 @@ Proved, for every input:
   read isn't taken for its end.
 
 Only tested, with simulated filters and with real processes:
-- All that joins those parts to each other and to the pipes: that each branch gets its own input,
-  measurements and output, that the rig never deadlocks, that it sees a branch end, that a failure
-  becomes the right exit code, and that no process is left behind.
-- The delay of a filter that spreads a click out, the input needed, the block size, the wait for input,
-  f32 samples and sums, noticing gained or lost samples during the mix, and the report's words,
-  including the branch that it names.
-- The click's level, the gains, that `sum` is what `mix` gives, and that the printed advice is accepted.
-- That advice is found when there is some: the best for two branches, and a cure for a bank.
+- What joins those steps to each other and to the pipes: that each branch gets its own input,
+  measurements and output, that all of the sum is written, that the rig never deadlocks, that it sees a
+  branch end, that a failure becomes the right exit code, and that no process is left behind.
+- For f32: reading, adding and writing samples, finding the click, and both checks of the end.
+- Measuring the delay of a filter that spreads a click out, the input needed, the block size, the wait
+  for input and a branch's noise, and telling a stuck level from a passing sound.
+- The count of clipped samples, and the report's words, including the branch that it names.
+- That a slip during the mix is noticed, and that a plain delay isn't accused of one. A few plain delays
+  that fill their last block are accused all the same (see REVIEWS.md).
+- The click's level, the gains, and that `sum` is what `mix` gives. It isn't for a filter that works on
+  each block alone, or whose answer starts over 4,096 samples before the click (see REVIEWS.md).
+- That advice is found when there is some, the best for two branches and a cure for a bank, and that
+  it's accepted as printed.
 
 Checked on every mix, since no proof can know what a branch will do: that it ends well, doesn't stop
 short, and has fallen quiet after `--window`.
