@@ -91,3 +91,88 @@ README.md or NOTES.md names each of these gaps. I tried them, and they could hur
   at once and the whole after 40,000 samples gets a delay of 0. If the recording ends in 48,000 samples of
   silence, the mix is out of step and exits with 0. An echo after 70,000 samples is cut off, also with 0.
 - **A branch that reads all its input before it answers** took the rig to 1.1 GB for a 300 MB recording.
+
+## 2027-01-07, at 69f6751
+A second look, where the review above didn't go. Three more bugs. The code hasn't changed, so the four
+above still stand. The worst that I saw is the first item for the owner: advice can dig a deep hole.
+
+Tried on the built program, with nothing wrong but what's listed below:
+- 900 random gains and losses after the last click, at various blocks, `--window` and `--probes`.
+- 400 random sets of pipelines, 24 at a time on four cores. Each delay and input needed was exact, and
+  the wait for input was never overstated.
+- 600 mixes of ringing filters against the filters run alone, with `--delay`, `--invert`, `--trim` and
+  small windows. Six said that an end was cut off. The rest had the right samples, ends and clipped counts.
+- 200 pairs of Butterworth filters, whose advice matched a search of every move. 400 Linkwitz-Riley
+  banks, with s16, unequal gains and shuffled bands. Two steep, low ones stayed at 0.6 and 0.7 dB.
+- Sockets, non-blocking pipes, odd chunks, a file opened partway, a reset connection, a file size limit,
+  and stopping and continuing the rig.
+- 400 branches, too few descriptors, SIGCHLD ignored, a Go filter, and branches under `flock`, `timeout`
+  and `setsid`.
+
+### Bugs, worst first
+**5. A branch whose f32 output isn't a number during the mix spoils it, with exit code 0 and no warning.**
+This compressor takes a square root and forgets the sign. The click is positive, so the probes pass.
+
+    printf '\0\0\200\76\0\0\200\276' | bands mix --format f32 dry=cat \
+      wet='perl -e "\$/ = \4; print pack q(f), unpack(q(f)) ** .5 while <>"' | od -An -f
+
+The recording is 0.25 and -0.25, and the mix is `0.75 nan`, so `dry`'s sample is lost too. The run should
+name `wet` and exit with 1. NOTES.md says that output that isn't finite fails the run, and by rule 5 so
+does a branch that fails. That line of NOTES.md is about measuring, but nothing says that the mix is exempt.
+
+**6. A loss of 7,500 samples goes unreported, in a branch with blocks of 441 and an output buffer.**
+
+    head -c 400000 /dev/zero | bands mix dry=cat 'wet=(head -c 116 /dev/zero;
+      stdbuf -o0 head -c 200000; head -c 15000 > /dev/null; cat) |
+      dd bs=882 iflag=fullblock conv=sync status=none | dd bs=4096 iflag=fullblock status=none' > /dev/null
+
+It should report the slip and exit with 3. The input needed is 2,147 and the second answer is 2,048
+samples, so NOTES.md allows 4,292. It exits with 0 and no warning, and a click at sample 150,000 comes out
+twice, at 142,558 and 150,058. Without the first `head`, a delay of 58 samples, the same loss is reported.
+A C filter with that delay and block, which doesn't call `fflush`, lost 8,000 unreported.
+
+**7. "It lost N samples or more" can give more than were lost.** This branch loses exactly 4,000:
+
+    head -c 409600 /dev/zero | bands mix 'a=(stdbuf -o0 head -c 200000; head -c 8000 > /dev/null; cat) |
+      dd bs=882 iflag=fullblock conv=sync status=none' > /dev/null
+
+The figure should be at most 4,000, and the rig says "it lost 4,151 samples or more". Of the 900 random
+slips, 105 were overstated, all in branches that drop or fill a block. The exit code is right.
+
+### For the owner to decide
+These follow the tickets or NOTES.md, or neither speaks of them. I tried them, and they could hurt.
+- **Advice can dig a deep hole between the pitches that it looks at.** Take a Butterworth low-pass of
+  order 8 and a high-pass of order 4, both at 7,000 Hz, from this butter.py:
+
+      import sys, math, struct
+      sign, order = map(int, sys.argv[1:])  # 1 for a low-pass, -1 for a high-pass
+      k = math.tan(math.pi * 7000 / 16000)
+      x = [v for v, in struct.iter_unpack("h", sys.stdin.buffer.read())]
+      for i in range(1, order, 2):
+          d, u, v = 2 * k * math.sin(math.pi * i / 2 / order), 0, 0
+          for n in range(len(x)):
+              w = (x[n] - 2 * (k * k - 1) * u - (1 - d + k * k) * v) / (1 + d + k * k)
+              x[n], u, v = k ** (1 + sign) * (w + 2 * sign * u + v), w, u
+      sys.stdout.buffer.write(struct.pack(f"{len(x)}h", *map(round, x)))
+
+  `bands response --rate 16000 low='python3 butter.py 1 8' high='python3 butter.py -1 4'` finds 2.7 dB,
+  and says "For a worst loss of 0.2 dB, use: --delay low=1 --delay high=-89 --invert high". With those
+  options, a 7,025 Hz tone through `mix` falls from +1.7 dB to -18.7 dB. Rule 10 holds only at the 24
+  pitches in each octave. Three of the 200 random pairs were promised 0.6 dB and left with over 30 dB.
+- **A steep crossover can cancel between those pitches, unseen.** Two complementary FIR bands of 513 taps
+  that meet at 5,000 Hz, at a rate of 16,000, with one upside down, get "Worst loss: 0.6 dB" and no advice.
+  A 5,000 Hz tone mixes at -79 dB, and at 0.0 dB with `--invert`.
+- **The clicks hardly move within a block of 48, 80 or 240,** since they're 7,919 apart and those sizes
+  divide 7,920. A branch that swaps the halves of each block of 80 gets a steady delay of 40, even with
+  `--probes 17`. Beside `dry=cat` it makes two clicks of one at sample 150, and exits with 0. With blocks
+  of 64 or 256, its delay is reported as varying.
+- **`response` understates a branch that fades in,** since it goes by the first click. A fade over 8,000
+  samples shows -5.8 dB, with no warning, where `mix` gives 0.0 once the fade is over.
+- **A pipeline can hide a failure.** `a='(cat; exit 7) | cat'` mixes with exit code 0. And when the last
+  stage of `wet='tee -p /dev/null | stdbuf -o0 head -c 1000000'` quits, a live mix beside `dry=cat` stops
+  without a word until its input ends. The rig took 730 MB for 200 MB of input meanwhile.
+- **Measuring kills a branch with no chance to clean up,** and README.md doesn't say so. Temporary files
+  are left behind, and a branch with a lock can't be measured at all:
+  `a='mkdir lock || exit 9; trap "rmdir lock" EXIT; trap exit TERM; cat'` fails, and leaves the lock.
+- **A delay below -4,096 can't be measured,** a limit that's given nowhere. For `a='tail -c +10001'` the
+  message points to `--window`, and a larger one doesn't help. `--delay a=-5000` gets it through.
