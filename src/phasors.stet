@@ -14,6 +14,13 @@ pub fn Phasor.plus(self, other: Phasor) -> Phasor {
   Phasor { real: @real + other.real, imaginary: @imaginary + other.imaginary }
 }
 
+pub fn Phasor.minus(self, other: Phasor) -> Phasor {
+  Phasor { real: @real - other.real, imaginary: @imaginary - other.imaginary }
+}
+
+// The same size, with the opposite phase.
+pub fn Phasor.conjugate(self) -> Phasor { Phasor { real: @real, imaginary: -@imaginary } }
+
 pub fn Phasor.times(self, other: Phasor) -> Phasor {
   Phasor {
     real: @real * other.real - @imaginary * other.imaginary,

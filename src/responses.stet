@@ -1,5 +1,6 @@
 // Works out each branch's gain at a range of pitches, and how much of it is lost in their sum.
 import ./clicks
+import ./fourier
 import ./phasors { Phasor }
 import ./samples { Format, Sample }
 
@@ -48,20 +49,21 @@ pub fn analyze(outputs: [[Sample]], format: Format, click: Sample, rate: Int) ->
   )
 }
 
-// The Fourier transform at each frequency, with time counted from the click. It goes by Horner's
-// rule, which leaves each total as seen from the last sample that it took in.
+// The Fourier transform at each frequency, with time counted from the click.
 fn spectrum(output: [Sample], format: Format, all_hz: [Int], rate: Int) -> List<Phasor> {
   var totals = List.filled(all_hz.size, Phasor {})
+  top = all_hz.last() else return totals
   first = output.find_where(sample => sample != 0) else return totals
   last = output.find_last_where(sample => sample != 0) else panic("there's a first")
-  steps = all_hz.map(hz => phasors.advance(1, hz, rate))
-  for sample in output[first..last + 1] {
-    value = Phasor { real: format.value(sample) }
-    for k, step in steps { totals[k] = totals[k].times(step).plus(value) }
-  }
-
-  for k, hz in all_hz {
-    totals[k] = totals[k].times(phasors.advance(clicks.position(0) - last, hz, rate))
+  for start in first..=last by fourier.piece_size {
+    // A piece is taken backward, which gives its sums as seen from its last sample.
+    end = min(start + fourier.piece_size - 1, last)
+    terms = List.filled_by(end - start + 1, age => Phasor { real: format.value(output[end - age]) })
+    sums = fourier.transform(terms, top + 1, rate)
+    for k, hz in all_hz {
+      totals[k] =
+        totals[k].plus(sums[hz].times(phasors.advance(clicks.position(0) - end, hz, rate)))
+    }
   }
 
   totals

@@ -35,6 +35,15 @@ test "a gain matches the plain formula, even for sound that comes before the cli
   }
 }
 
+test "a response that's transformed in several pieces has each sample counted once" {
+  gap = fourier.piece_size + each(-1, 0, 1)
+  echo = List.filled(gap - 1, i32(0)) + [16384]
+  for pitch in pitches_of([[16384] + echo + echo]) {
+    expected = 1.0 + 2.0 * (tau * F64(pitch.hz * gap) / 1000.0).cos()
+    expect (pitch.gains[0].magnitude() - expected.abs()).abs() < 1e-6
+  }
+}
+
 test "an f32 gain is taken from the samples' values" {
   pitches = analyze([[samples.of_float(-2.5)]], :f32, samples.of_float(0.25), 1000)
   expect pitches.all(pitch => pitch.branch_gains() == [20.0])
