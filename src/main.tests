@@ -1051,7 +1051,7 @@ test "a response follows the report, and its worst loss may be at a pitch with n
       315  0.0   0.0   0.8   5.2
       397  0.0   0.0  -3.9  10.0
 
-      Worst loss: 27.1 dB at 486 Hz.
+      Worst loss: 50.1 dB at 499 Hz.
       For a worst loss of 0.0 dB, use: --delay dry=0 --delay late=2
 
       """

@@ -67,7 +67,7 @@ With the wait for input: at least 3 samples (3.00 ms), set by late.
 315  0.0   0.0   0.8   5.2
 397  0.0   0.0  -3.9  10.0
 
-Worst loss: 27.1 dB at 486 Hz.
+Worst loss: 50.1 dB at 499 Hz.
 For a worst loss of 0.0 dB, use: --delay dry=0 --delay late=2
 END
 
@@ -115,3 +115,61 @@ expect_line err '--rate'
 # At this rate, only the window limits a move.
 expect_exit 0 "$PROGRAM" response --rate 9223372036854775807 --invert b a=cat b=cat c=cat
 expect_line out '^For a worst loss of 0.0 dB, use: --delay a=0 --delay b=0 --delay c=0$'
+
+# Some delays put this steep crossover out of phase in just a narrow range of pitches.
+cat > butter.py <<'END'
+import sys, math, struct
+sign, order = map(int, sys.argv[1:])  # 1 for a low-pass, -1 for a high-pass
+k = math.tan(math.pi * 7000 / 16000)
+x = [v for v, in struct.iter_unpack("h", sys.stdin.buffer.read())]
+for i in range(1, order, 2):
+    d, u, v = 2 * k * math.sin(math.pi * i / 2 / order), 0, 0
+    for n in range(len(x)):
+        w = (x[n] - 2 * (k * k - 1) * u - (1 - d + k * k) * v) / (1 + d + k * k)
+        x[n], u, v = k ** (1 + sign) * (w + 2 * sign * u + v), w, u
+sys.stdout.buffer.write(struct.pack(f"{len(x)}h", *map(round, x)))
+END
+
+set -- --window 512 low='python3 butter.py 1 8' high='python3 butter.py -1 4'
+expect_exit 0 "$PROGRAM" response --rate 16000 "$@"
+diff - out <<'END'
+branch  delay  input needed  padding
+low         1      over 512        6
+high        7      over 512        0
+
+Overall delay: 7 samples (0.44 ms), set by high.
+With the wait for input: at least 519 samples (32.44 ms), set by high.
+
+  Hz  low   high   sum  loss
+ 125  0.0  -81.3   0.0   0.0
+ 157  0.0  -80.8   0.0   0.0
+ 198  0.0  -80.5   0.0   0.0
+ 250  0.0  -81.0   0.0   0.0
+ 315  0.0  -82.3   0.0   0.0
+ 397  0.0  -83.3   0.0   0.0
+ 500  0.0  -81.8   0.0   0.0
+ 630  0.0  -79.5   0.0   0.0
+ 794  0.0  -72.3   0.0   0.0
+1000  0.0  -93.6   0.0   0.0
+1260  0.0  -81.1   0.0   0.0
+1587  0.0  -88.3   0.0   0.0
+2000  0.0  -76.8   0.0   0.0
+2520  0.0  -79.8   0.0   0.0
+3175  0.0  -66.8   0.0   0.0
+4000  0.0  -56.5   0.0   0.0
+5040  0.0  -41.7   0.1   0.0
+6350  0.0  -18.3  -0.7   1.7
+
+Worst loss: 2.7 dB at 7120 Hz.
+For a worst loss of 0.3 dB, use: --delay low=1 --delay high=-7
+END
+
+# With that advice, a 7,025 Hz tone of 10,000 comes out no quieter than it went in.
+advice=$(sed -n 's/.*, use: //p' out)
+python3 - > tone <<'END'
+import math, sys
+from array import array
+sys.stdout.buffer.write(array("h", (round(10000 * math.sin(math.tau * 7025 * n / 16000)) for n in range(4000))))
+END
+expect_exit 0 "$PROGRAM" mix $advice "$@" < tone
+[ "$(od -An -v -td2 -w2 -j 4000 -N 2000 out | sort -n | tail -n 1)" -ge 10000 ]
