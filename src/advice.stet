@@ -44,6 +44,13 @@ pub fn find(pitches: [Pitch], current: [Setting], rate: Int, window: Size) -> Ad
       and before.loss - after.loss >= 1.0
   }
 
+  // So no pitch that counts loses more than that.
+  claim if result is some(advised) {
+    every pitch in pitches {
+      if pitch.counts() { pitch.loss(advised.settings) <= advised.loss }
+    }
+  }
+
   claim if result is some(advised) { is_allowed(advised.settings, current, rate, window) }
 
   reach = rate / longest_moves_per_second

@@ -1,3 +1,4 @@
+import math { tau }
 import random
 import ./clicks
 import ./fake_bank { Order }
@@ -73,6 +74,48 @@ test "with two branches, the advice is the best of all, and of equals the smalle
   })
 
   expect find(pitches, current, rate, 16) == best.first()
+}
+
+// A branch's part of the mix at one pitch, by the plain formula.
+fn part_by_hand(answer: [i8], setting: Setting, hz: Int, rate: Int) -> (F64, F64) {
+  var real = 0.0, imaginary = 0.0
+  for n, sample in answer {
+    value = F64(sample) / if setting.is_inverted { -100.0 } else { 100.0 }
+    angle = tau * F64(hz * (n - setting.delay)) / F64(rate)
+    real += value * angle.cos()
+    imaginary += value * angle.sin()
+  }
+
+  (real, imaginary)
+}
+
+// Returns none if no pitch counts.
+fn worst_loss_by_hand(answers: [List<i8>], settings: [Setting], rate: Int) -> F64? {
+  var losses = List<F64>()
+  for hz in 125..=min(20_000, (rate - 1) / 2) {
+    parts = List.filled_by(answers.size, i => part_by_hand(answers[i], settings[i], hz, rate))
+    in_phase = parts.sum(part => part.0.hypot(part.1))
+    mixed = parts.sum(part => part.0).hypot(parts.sum(part => part.1))
+    if 20.0 * in_phase.log10() >= -30.0 {
+      losses.push(min(20.0 * (in_phase / mixed).log10(), 99.9))
+    }
+  }
+
+  losses.max_by(loss => loss)
+}
+
+test "with the advice, the worst loss at any whole Hz is what was promised" (
+  first: Filter,
+  second: Filter,
+  others: (Filter?, Filter?),
+  rate: Rate,
+) {
+  filters = [some(first), some(second), others.0, others.1].filter_map(filter => filter)
+  answers = filters.map(filter => filter.taps.list())
+  current = filters.map(filter => at(filter.delay, filter.is_inverted))
+  advised = find(pitches_of(answers, rate), current, rate, 16) else return
+  expect worst_loss_by_hand(answers, advised.settings, rate) is some(loss)
+    and (loss - F64(advised.loss.units) / 10.0).abs() < 0.0501
 }
 
 // The worst loss of a bank once any advice is followed. Its buffers and signs are random.

@@ -136,6 +136,15 @@ fn measure(all: [Branch], options: Options) -> u8 {
 }
 
 fn response(all: [Branch], options: Options) -> u8 {
+  // No whole Hz is left out of the worst loss, or of the loss that advice promises.
+  claim before report.response(_, shown, _) {
+    options.rate is some(given) and responses.has_every_hz(shown, given)
+  }
+
+  claim before advice.find(judged, _, _, _) {
+    options.rate is some(given) and responses.has_every_hz(judged, given)
+  }
+
   rate = options.rate_for_response()
   measured = take_measurements(all, options, keeps_response: true)
   planned = plans.make(measured)

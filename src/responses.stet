@@ -38,8 +38,18 @@ pub fn frequencies(rate: Int) -> List<Int> {
   }
 }
 
+// Whether these are the whole Hz from 125 that are below half the rate and at most 20,000, in
+// order.
+pub spec fn has_every_hz(pitches: [Pitch], rate: Int) -> Bool {
+  (every k, pitch in pitches { pitch.hz == 125 + k }) and every k: Size {
+    (k < pitches.size) == (125 + k <= 20_000 and 2 * (125 + k) < rate)
+  }
+}
+
 // `outputs` has all that each branch wrote in the first probe, which sent it this click.
 pub fn analyze(outputs: [[Sample]], format: Format, click: Sample, rate: Int) -> List<Pitch> {
+  claim has_every_hz(result, rate)
+
   all_hz = frequencies(rate)
   spectra = outputs.map(output => spectrum(output, format, all_hz, rate))
   scale = 1.0 / format.value(click)
