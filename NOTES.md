@@ -19,6 +19,7 @@
 8. A branch whose click wasn't found is only ever mixed at a delay that I stated.
 9. For linear branches, the `sum` that `response` shows is what `mix` really gives with the same options.
 10. Advice is never applied unasked. If I follow it, it's accepted, and I get the loss that it promised.
+    No whole Hz that counts loses more.
 11. With `--trim`, branches that only delay my sound put each sample exactly where it is in the recording.
 12. Without `--trim`, every answer is as it was before there was such an option.
 
@@ -97,8 +98,8 @@
   ends with 2. A device or a socket may be on both sides. The rig tells by /proc/self/fd/0 and 1, and
   goes ahead if it can't look at those.
 - `response` needs a `--rate` over 250, or it starts no branch and ends with 2.
-  - Its pitches are 125 × 2^(k/24) Hz, rounded to whole Hz, below half the rate and at most 20,000.
-    Every eighth gets a row.
+  - Its pitches are every whole Hz from 125, below half the rate and at most 20,000. Those nearest to
+    125 × 2^(k/3) Hz get a row.
   - A branch's gain comes from all of its output in the first probe, before the click too.
   - A pitch doesn't count if the branches' gain in phase is under -30 dB, before rounding. If none
     counts, there's no worst loss and no advice.

@@ -140,8 +140,8 @@ then shows the gains in dB. It needs a `--rate` over 250.
 - **Sum** is the gain of what `mix` gives with the same options, before clipping.
 - **Loss** is how far the sum falls short of the branches added in phase. It's `-` where even that is
   under -30 dB, and such a pitch doesn't count.
-- **Worst loss** looks at 24 pitches in each octave, from 125 Hz to 20,000 Hz or half the rate. Only
-  every eighth has a row.
+- **Worst loss** and the advice cover every whole Hz from 125, below half the rate and at most 20,000.
+  Only three pitches in each octave have a row.
 
 **A response is only approximate for a noisy, clipping or compressing branch.** Rounding to s16 is noise
 too, so don't set `--level` much lower than it needs to be.
@@ -196,9 +196,9 @@ Proved, for every input:
 - **Samples.** s16 samples are turned into numbers and back exactly, wherever a pipe's chunks end. An s16
   sum is exact if it fits, and is otherwise held at full scale. Just the branches that `--invert` names
   are subtracted.
-- **Advice.** The worst loss is the largest at any pitch that counts. Worked out again with the advised
-  delays and signs, it's what was promised, and at least 1.0 dB lower. `mix` never looks for advice.
-  Working out each pitch's loss, and whether it counts, is only tested.
+- **Advice.** The worst loss is the largest at any whole Hz that counts, and none in the range is left
+  out. Worked out again with the advised delays and signs, it's what was promised, and at least 1.0 dB
+  lower. `mix` never looks for advice. Working out each pitch's loss, and whether it counts, is only tested.
 - **Pushing out the end.** The silence after the recording is long enough to push a whole window out of
   a branch, even one that drops its last block, if its blocks are no longer than was measured. If its
   input needed is unknown or over a window, the silence is at least two windows. As much again is queued,

@@ -1,5 +1,6 @@
 // Looks for delays and inversions that lower the worst loss.
 import random
+import ./fourier
 import ./phasors { Phasor }
 import ./responses { Decibels, Pitch, Setting }
 
@@ -7,7 +8,8 @@ const least_improvement: Decibels = 1.0
 const longest_moves_per_second = 100  // A branch may move by 10 ms.
 const good_enough: Decibels = 0.5
 
-// These keep the random part of the search to a few seconds.
+// These keep the search to a few seconds.
+const max_rounds = 8
 const max_shakes = 500
 const max_work = 60_000_000
 
@@ -27,8 +29,12 @@ fn Span.overlap(self, other: Span) -> Span {
   Span { low: max(@low, other.low), high: min(@high, other.high) }
 }
 
+// Trying each move at every pitch would take minutes. So trials are rated at the watched pitches,
+// which may make one look better than it is, and what comes of them is then checked at all.
 type Search {
-  pitches: List<Pitch>,  // those that count, in any order
+  rate: Int,
+  pitches: List<Pitch>,  // those that count, from the lowest up
+  watched: List<Pitch>,  // some of those, in any order
   spans: List<Span>,     // the delays that each branch may be given
   work: Int = 0,         // how many times a branch has been tried at a pitch
 }
@@ -61,7 +67,7 @@ pub fn find(pitches: [Pitch], current: [Setting], rate: Int, window: Size) -> Ad
   })
 
   now = Advice { settings: current, loss: (try responses.worst(pitches, current)).loss }
-  var search = Search { pitches: pitches.filter(pitch => pitch.counts()), spans }
+  var search = Search(pitches.filter(pitch => pitch.counts()), spans, rate)
 
   // The search only proposes, so nothing that's promised here depends on how it works.
   settings = search.run(now).settings
@@ -79,8 +85,26 @@ fn is_allowed(settings: [Setting], current: [Setting], rate: Int, window: Size) 
     }
 }
 
+// With two branches there are few enough moves to watch every pitch, and so to find the best.
+fn Search.new(take pitches: List<Pitch>, take spans: List<Span>, rate: Int) -> Search {
+  scale = Set.of(responses.scale(rate))
+  watched = pitches.filter(pitch => spans.size == 2 or scale.has(pitch.hz))
+  Search { rate, pitches, watched, spans }
+}
+
 fn Search.rated(self, take settings: List<Setting>) -> Advice {
+  worst = responses.worst(@watched, settings) else panic("some pitch is watched")
+  Advice { settings, loss: worst.loss }
+}
+
+// Rates the settings at every pitch, and watches the worst from now on.
+fn Search.checked(edit self, take settings: List<Setting>) -> Advice {
   worst = responses.worst(@pitches, settings) else panic("some pitch counts")
+  @work += @pitches.size * settings.size
+  if not @watched.any(pitch => pitch.hz == worst.hz) {
+    @watched.push(@pitches[@pitches.partition_point(pitch => pitch.hz < worst.hz)])
+  }
+
   Advice { settings, loss: worst.loss }
 }
 
@@ -90,9 +114,9 @@ fn Search.run(edit self, now: Advice) -> Advice {
   // With several holes, no one move may lower the worst. So this also starts afresh from each end.
   rising = @by_pitch()
   groups = groups_of(rising)
-  var best = @refine(now, groups)
+  var best = @refine(now.settings, groups)
   for order in [rising.reversed(), rising] {
-    found = @refine(@rated(@chain(order, now.settings[0])), groups)
+    found = @refine(@chain(order, now.settings[0]), groups)
     if found.loss < best.loss { best = found }
   }
 
@@ -115,7 +139,7 @@ fn Search.shake(edit self, take start: Advice, groups: [List<Int>]) -> Advice {
     }
 
     rng.shuffle(edit shuffled)
-    found = @refine(@rated(settings), shuffled)
+    found = @refine(settings, shuffled)
     if found.loss <= best.loss { best = found }
   }
 
@@ -162,25 +186,44 @@ fn Search.chain(self, order: [Int], first: Setting) -> List<Setting> {
 }
 
 // The delay and sign at which a branch agrees most with `sums`, which has an item for each pitch.
+// Each octave has an equal say, or the noise at the many high pitches would outweigh a low
+// crossover.
 fn Search.best_fit(self, branch: Int, sums: [Phasor], delays: Span) -> Setting {
   var best = Setting { delay: delays.low }, most = 0.0
-  for delay in delays.low..=delays.high {
-    var total = 0.0
+  var terms = List.filled(@pitches[@pitches.size - 1].hz + 1, Phasor {})
+  for first in delays.low..=delays.high by fourier.piece_size {
     for k, pitch in @pitches {
-      total += pitch.share(branch, Setting { delay }).agreement(sums[k])
+      share = pitch.share(branch, Setting { delay: first })
+      terms[pitch.hz] = share.times(sums[k].conjugate()).scaled(1.0 / F64(pitch.hz))
     }
 
-    if total.abs() > most {
-      best = Setting { delay, is_inverted: total < 0.0 }
-      most = total.abs()
+    count = min(delays.high + 1 - first, fourier.piece_size)
+    for move, total in fourier.transform(terms, count, @rate) {
+      if total.real.abs() > most {
+        best = Setting { delay: first + move, is_inverted: total.real < 0.0 }
+        most = total.real.abs()
+      }
     }
   }
 
   best
 }
 
+// Descends again whenever a check finds a hole that wasn't watched.
+fn Search.refine(edit self, start: [Setting], groups: [List<Int>]) -> Advice {
+  var best = @checked(start), latest = copy best
+  for _ in 0..max_rounds {
+    hoped = @descend(latest, groups)
+    latest = @checked(hoped.settings)
+    if latest.loss < best.loss { best = latest }
+    if latest.loss == hoped.loss or @work > max_work { break }
+  }
+
+  best
+}
+
 // Moves each group in turn, until that no longer helps.
-fn Search.refine(edit self, take start: Advice, groups: [List<Int>]) -> Advice {
+fn Search.descend(edit self, take start: Advice, groups: [List<Int>]) -> Advice {
   var best = start
   loop {
     loss_before = best.loss
@@ -218,8 +261,8 @@ fn Search.best_move(edit self, start: Advice, group: [Int]) -> Advice {
 
 // A pitch that rules out one trial is likely to rule out the next, so it goes to the front.
 fn Search.beats(edit self, trial: [Setting], loss: Decibels) -> Bool {
-  culprit = @pitches.find_where(pitch => pitch.loss(trial) >= loss) else return true
-  for index in reverse 0..culprit { @pitches.swap(index, index + 1) }
+  culprit = @watched.find_where(pitch => pitch.loss(trial) >= loss) else return true
+  for index in reverse 0..culprit { @watched.swap(index, index + 1) }
   @work += (culprit + 1) * trial.size
   false
 }

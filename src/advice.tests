@@ -2,6 +2,7 @@ import math { tau }
 import random
 import ./clicks
 import ./fake_bank { Order }
+import ./samples
 
 // Each branch answers a click of 100 with these samples.
 fn pitches_of(answers: [List<i8>], rate: Int) -> List<Pitch> {
@@ -155,4 +156,34 @@ test "a steep octave bank is cured, though its peaks are over 10 ms apart" {
   crossovers = List.filled_by(7, i => lowest * F64(1 << i))
   bands = List.filled_by(8, band => band)
   expect cured_loss(:eighth, crossovers, each(bands, bands.reversed()), rate, 1) <= 0.5
+}
+
+// A windowed sinc of 4,001 taps, whose cutoff is a fraction of the rate.
+fn steep_low_pass(cutoff: F64, tap: Int) -> F64 {
+  if tap == 2000 { return 2.0 * cutoff }
+  angle = tau * F64(tap - 2000)
+  (cutoff * angle).sin() / angle * (1.0 + (angle / 4000.0).cos())
+}
+
+test "a bank is cured though its crossovers are too narrow for the scale to show" {
+  edges = [0.0, 5000.0, 6080.0, 7030.0, 8000.0].map(hz => hz / 16000.0)
+  outputs = List.filled_by(4, band => List.filled_by(4001, tap => {
+    samples.of_float(F32(steep_low_pass(edges[band + 1], tap) - steep_low_pass(edges[band], tap)))
+  }))
+
+  pitches = responses.analyze(outputs.map(output => output[..]), :f32, samples.of_float(1.0), 16000)
+
+  // The filters' ripple costs this much even when they're in step.
+  expect responses.worst(pitches, List.filled(4, at(0)))?.loss == 0.1
+  expect find(pitches, [at(0), at(0, true), at(0), at(0, true)], 16000, 32768)?.loss == 0.1
+}
+
+// Whatever the delays, these cancel at some pitch or other.
+test "the search for eight bands at 48,000 ends in seconds, even if there's no cure" {
+  set_time_limit(60s)
+
+  var rng = random.new(1)
+  answers = List.filled_by(8, _ => List.filled_by(1000, _ => i8(rng.below(41) - 20)))
+  advised = find(pitches_of(answers, 48000), List.filled(8, at(0)), 48000, 32768)
+  expect if advised is some(found) { found.loss > 20.0 }
 }

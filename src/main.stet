@@ -137,7 +137,7 @@ fn measure(all: [Branch], options: Options) -> u8 {
 
 fn response(all: [Branch], options: Options) -> u8 {
   // No whole Hz is left out of the worst loss, or of the loss that advice promises.
-  claim before report.response(_, shown, _) {
+  claim before report.response(_, shown, _, _) {
     options.rate is some(given) and responses.has_every_hz(shown, given)
   }
 
@@ -167,7 +167,7 @@ fn response(all: [Branch], options: Options) -> u8 {
     rate,
   )
   names = all.map(branch => branch.name)
-  io.write_stdout("\n" + report.response(names, pitches, settings))
+  io.write_stdout("\n" + report.response(names, pitches, settings, rate))
 
   // Advice lists every delay. One that's longer than the window can't be stated, and a shorter one
   // in its place could cut off that branch's end.

@@ -33,8 +33,3 @@ pub fn Phasor.scaled(self, factor: F64) -> Phasor {
 }
 
 pub fn Phasor.magnitude(self) -> F64 { (@real * @real + @imaginary * @imaginary).sqrt() }
-
-// The product of their magnitudes if they're in phase, falling to minus that if they're opposed.
-pub fn Phasor.agreement(self, other: Phasor) -> F64 {
-  @real * other.real + @imaginary * other.imaginary
-}

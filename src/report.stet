@@ -63,10 +63,10 @@ pub fn text(all: [Measurement], plan: Plan?, rate: Int?) -> Text {
 }
 
 // Each line ends with a line break.
-pub fn response(names: [Text], pitches: [Pitch], settings: [Setting]) -> Text {
+pub fn response(names: [Text], pitches: [Pitch], settings: [Setting], rate: Int) -> Text {
   var rows: List<List<Text>> = [["Hz"] + names + ["sum", "loss"]]
-  for k in 0..pitches.size by pitches_per_row {
-    pitch = pitches[k]
+  for step in responses.scale(rate).chunks(pitches_per_row) {
+    pitch = pitches[step[0] - responses.lowest_hz]
     gains = pitch.branch_gains().map(gain => "{gain}")
     loss = if pitch.counts() { "{pitch.loss(settings)}" } else { "-" }
     rows.push(["{pitch.hz}"] + gains + ["{pitch.sum(settings)}", loss])

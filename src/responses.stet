@@ -1,4 +1,4 @@
-// Works out each branch's gain at a range of pitches, and how much of it is lost in their sum.
+// Works out each branch's gain at every whole Hz, and how much of it is lost in their sum.
 import ./clicks
 import ./fourier
 import ./phasors { Phasor }
@@ -28,12 +28,15 @@ pub fn Pitch.new(hz: Int, rate: Int, take gains: List<Phasor>) -> Pitch {
   Pitch { hz, rate, in_phase: gains.sum(gain => gain.magnitude()), gains }
 }
 
-pub fn frequencies(rate: Int) -> List<Int> {
+fn top_hz(rate: Int) -> Int { min(highest_hz, (rate - 1) / 2) }
+
+// A few of the pitches, evenly spaced to the ear.
+pub fn scale(rate: Int) -> List<Int> {
   var all = List<Int>()
   loop {
     exact = F64(lowest_hz) * (F64(all.size) / pitches_per_octave).exp2()
     hz = exact.round().to_int() else panic("the pitches stop at {highest_hz} Hz")
-    if hz > highest_hz or 2 * hz >= rate { return all }
+    if hz > top_hz(rate) { return all }
     all.push(hz)
   }
 }
@@ -50,29 +53,25 @@ pub spec fn has_every_hz(pitches: [Pitch], rate: Int) -> Bool {
 pub fn analyze(outputs: [[Sample]], format: Format, click: Sample, rate: Int) -> List<Pitch> {
   claim has_every_hz(result, rate)
 
-  all_hz = frequencies(rate)
-  spectra = outputs.map(output => spectrum(output, format, all_hz, rate))
-  scale = 1.0 / format.value(click)
-  List.filled_by(
-    all_hz.size,
-    k => Pitch(all_hz[k], rate, spectra.map(sums => sums[k].scaled(scale))),
-  )
+  spectra = outputs.map(output => spectrum(output, format, rate))
+  per_click = 1.0 / format.value(click)
+  List.filled_by(max(top_hz(rate) + 1 - lowest_hz, 0), k => {
+    hz = lowest_hz + k
+    Pitch(hz, rate, spectra.map(sums => sums[hz].scaled(per_click)))
+  })
 }
 
-// The Fourier transform at each frequency, with time counted from the click.
-fn spectrum(output: [Sample], format: Format, all_hz: [Int], rate: Int) -> List<Phasor> {
-  var totals = List.filled(all_hz.size, Phasor {})
-  top = all_hz.last() else return totals
+// The Fourier transform at each whole Hz from 0, with time counted from the click.
+fn spectrum(output: [Sample], format: Format, rate: Int) -> List<Phasor> {
+  var totals = List.filled(top_hz(rate) + 1, Phasor {})
   first = output.find_where(sample => sample != 0) else return totals
   last = output.find_last_where(sample => sample != 0) else panic("there's a first")
   for start in first..=last by fourier.piece_size {
     // A piece is taken backward, which gives its sums as seen from its last sample.
     end = min(start + fourier.piece_size - 1, last)
     terms = List.filled_by(end - start + 1, age => Phasor { real: format.value(output[end - age]) })
-    sums = fourier.transform(terms, top + 1, rate)
-    for k, hz in all_hz {
-      totals[k] =
-        totals[k].plus(sums[hz].times(phasors.advance(clicks.position(0) - end, hz, rate)))
+    for hz, sum in fourier.transform(terms, totals.size, rate) {
+      totals[hz] = totals[hz].plus(sum.times(phasors.advance(clicks.position(0) - end, hz, rate)))
     }
   }
 

@@ -8,11 +8,11 @@ fn pitches_of(answers: [List<Sample>], rate: Int = 1000) -> List<Pitch> {
 
 const plain = Setting { delay: 0 }
 
-test "the pitches are below half the rate, and at most 20,000 Hz" {
-  expect frequencies(250) == [] and frequencies(each(251, 258)) == [125]
-  expect frequencies(259) == [125, 129]
-  expect frequencies(16000).last() == 7772 and frequencies(16001).last() == 8000
-  all = frequencies(each(44100, Int.max_value()))
+test "the scale is below half the rate, and at most 20,000 Hz" {
+  expect scale(250) == [] and scale(each(251, 258)) == [125]
+  expect scale(259) == [125, 129]
+  expect scale(16000).last() == 7772 and scale(16001).last() == 8000
+  all = scale(each(44100, Int.max_value()))
   expect all.size == 176 and all.last() == 19585
 }
 
@@ -66,6 +66,6 @@ test "a pitch counts from -30 dB in phase, before that's rounded" {
 }
 
 test "the lowest pitch wins a tie, going by the losses as they're printed" {
-  // The loss rises all the way to 486 Hz, where it's 0.106 dB.
-  expect worst(pitches_of([[16384], [0, 100]]), [plain, plain]) == Worst { loss: 0.1, hz: 243 }
+  // The loss rises all the way to 499 Hz, where it's 0.106 dB.
+  expect worst(pitches_of([[16384], [0, 100]]), [plain, plain]) == Worst { loss: 0.1, hz: 242 }
 }
