@@ -173,3 +173,90 @@ sys.stdout.buffer.write(array("h", (round(10000 * math.sin(math.tau * 7025 * n /
 END
 expect_exit 0 "$PROGRAM" mix $advice "$@" < tone
 [ "$(od -An -v -td2 -w2 -j 4000 -N 2000 out | sort -n | tail -n 1)" -ge 10000 ]
+
+# What this filter makes of a click depends on where in a block the click falls.
+cat > bins.py <<'END'
+# An s16 low-pass that keeps the bins up to a sixteenth of the rate, in each block of 64 alone.
+import math, sys
+from array import array
+h = [(1 + 2 * sum(math.cos(math.pi * k * n / 32) for k in range(1, 5))) / 64 for n in range(64)]
+while len(b := sys.stdin.buffer.read(128)) == 128:
+    x = [(j, v) for j, v in enumerate(array("h", b)) if v]
+    sys.stdout.buffer.write(array("h", [round(sum(v * h[i - j] for j, v in x)) for i in range(64)]).tobytes())
+    sys.stdout.buffer.flush()
+END
+
+expect_exit 3 "$PROGRAM" response --rate 16000 low='python3 bins.py'
+diff - out <<'END'
+branch  delay  input needed  padding
+low         0            64        0
+
+Overall delay: 0 samples (0.00 ms), set by low.
+With the wait for input: at least 63 samples (3.94 ms), set by low.
+
+  Hz    low    sum  loss
+ 125  -16.1  -16.1   0.0
+ 157   -9.5   -9.5   0.0
+ 198   -2.7   -2.7   0.0
+ 250    0.0    0.0   0.0
+ 315   -1.7   -1.7   0.0
+ 397  -16.8  -16.8   0.0
+ 500    0.0    0.0   0.0
+ 630   -8.9   -8.9   0.0
+ 794    1.1    1.1   0.0
+1000    0.0    0.0   0.0
+1260  -19.1  -19.1   0.0
+1587   -6.0   -6.0   0.0
+2000  -99.9  -99.9     -
+2520  -22.1  -22.1   0.0
+3175  -13.9  -13.9   0.0
+4000  -99.9  -99.9     -
+5040  -21.8  -21.8   0.0
+6350  -17.0  -17.0   0.0
+
+Worst loss: 0.0 dB at 125 Hz.
+The figures can't be trusted, since low answers each click differently.
+END
+
+# A difference of just an eighth of the first probe's peak is let pass.
+cat > step.py <<'END'
+# An s16 gain that turns a click of 16,384 into 8,000 at first, and into 9,000 from sample 8,192 on.
+import sys
+from array import array
+n = 0
+while len(b := sys.stdin.buffer.read(128)) == 128:
+    gain = (8000 if n < 8192 else 9000) / 16384
+    sys.stdout.buffer.write(array("h", [round(gain * v) for v in array("h", b)]).tobytes())
+    sys.stdout.buffer.flush()
+    n += 64
+END
+
+expect_exit 0 "$PROGRAM" response --rate 1000 warm='python3 step.py'
+diff - out <<'END'
+branch  delay  input needed  padding
+warm        0            64        0
+
+Overall delay: 0 samples (0.00 ms), set by warm.
+With the wait for input: at least 63 samples (63.00 ms), set by warm.
+
+ Hz  warm   sum  loss
+125  -6.2  -6.2   0.0
+157  -6.2  -6.2   0.0
+198  -6.2  -6.2   0.0
+250  -6.2  -6.2   0.0
+315  -6.2  -6.2   0.0
+397  -6.2  -6.2   0.0
+
+Worst loss: 0.0 dB at 125 Hz.
+END
+
+# The first probe has no room for what this filter gives 5,000 samples before the click.
+cat > early.py <<'END'
+import sys
+from array import array
+x = array("h", sys.stdin.buffer.read()) + array("h", [0] * 5000)
+sys.stdout.buffer.write(array("h", (x[n] + x[n + 5000] // 2 for n in range(len(x) - 5000))).tobytes())
+END
+
+expect_exit 3 "$PROGRAM" response --rate 1000 a='python3 early.py'
+expect_line out "^The figures can't be trusted, since a answers each click differently.$"
