@@ -1104,6 +1104,63 @@ test "a branch that fails a measurement fails a response in the same way" with s
   })
 }
 
+fn distrust(name: Str) -> Text {
+  "The figures can't be trusted, since {name} answers each click differently.\n"
+}
+
+// Half of the draws are at the limit, or one step past it.
+fn size_near(limit: Int, drawn: u16) -> Int {
+  if drawn % 2 == 0 { limit + Int(drawn) / 2 % 2 } else { Int(drawn) % (2 * limit) }
+}
+
+// Every probe's output is its click and perhaps one thump. The thump is at the same sample of each,
+// so it's in a different place beside each click.
+test "figures are trusted just if no probe differs from the first by over an eighth of its peak" (
+  place: u16,
+  drawn: u16,
+  is_negative: Bool,
+  probes: FewProbes,
+) with scenarios {
+  (level, click) = each(("", 16384), ("--level -24", 2068))
+  thump = size_near(click / 8, drawn) * if is_negative { -1 } else { 1 }
+  at = each(Int(place) % 21000, 4096, 12015, 19934, 12616)
+  var answers = List<Map<Int, Int>>()
+  for probe in 0..probes {
+    sent_at = 4096 + 7919 * probe
+    var answer = Map.of_pairs([(0, click)])
+    if at <= sent_at + 601 { answer.get_or_insert(at - sent_at, 0) += thump }
+    answers.push(answer)
+  }
+
+  peak = answers[0].get(0) else panic("each answer has its click")
+  differs = answers.any(answer => (answer.keys() + answers[0].keys()).any(offset => {
+    8 * ((answer.get(offset) else 0) - (answers[0].get(offset) else 0)).abs() > peak
+  }))
+
+  with_filters(main, () => {
+    result = run_command(
+      "response --probes {probes} --rate 1000 --window 600 {level} a=gain=-1 b='thump={thump} at={at}'"
+    )
+    expect result.exit_code == if differs { 3 } else { 0 }
+    expect result.stdout.ends_with(distrust("b")) == differs
+    expect result.stdout.contains("\nWorst loss: ")
+    expect result.stdout.contains("For a worst loss of") == not differs
+  })
+}
+
+test "the first branch that answers differently is named, and only by response" with scenarios {
+  with_filters(main, () => {
+    arguments = "--level -12 a=gain=1 b=boost=12015 c=boost=4096"
+    expect run_response(arguments).stdout.ends_with("Hz.\n" + distrust("b"))
+    expect run_command("measure --probes 2 --window 600 {arguments}").exit_code == 0
+    expect run_mix(arguments, to_bytes([1])) == Mixed { sound: [3] }
+
+    unsteady = run_response("{arguments} d=lose=5000")
+    expect unsteady.exit_code == 3 and not unsteady.stdout.contains("trusted")
+    expect unsteady.stdout.ends_with("There's no response, since d has no steady delay.\n")
+  })
+}
+
 type LinearKind = delay | prepend | prefill | skip
 
 data Linear { kind: LinearKind, samples: u8, block: u8, echo: u8, stated: i8?, is_inverted: Bool }
