@@ -17,7 +17,8 @@
 7. A branch that only delays my sound is never accused of slipping, whatever its blocks, so long as no
    more than two of its stages drop or fill a block.
 8. A branch whose click wasn't found is only ever mixed at a delay that I stated.
-9. For linear branches, the `sum` that `response` shows is what `mix` really gives with the same options.
+9. For linear branches, the `sum` that `response` shows is what `mix` really gives with the same options,
+   unless I'm told that the figures can't be trusted. README.md says which differences go unnoticed.
 10. Advice is never applied unasked. If I follow it, it's accepted, and I get the loss that it promised.
     No whole Hz that counts loses more.
 11. With `--trim`, branches that only delay my sound put each sample exactly where it is in the recording.
@@ -108,6 +109,10 @@
   - If a delay varies or is unknown, even with `--delay`, the report is followed only by a line that
     names the first such branch, and the exit code is 3. A hidden click with no `--delay` fails the run
     with 1, as it does for `measure`.
+  - Otherwise, a branch answers differently if a later probe's output, lined up by where its click was
+    put, differs from the first's at any sample by over an eighth of the first's peak. Where a probe has
+    no output, it counts as silent. The figures are printed without advice, the last line names the
+    first such branch, and the exit code is 3. `measure` and `mix` ignore this.
 - Advice is given only if it lowers the worst loss by 1.0 dB or more.
   - The first branch keeps its delay and sign. No other moves by over 10 ms from the delay that it's lined
     up by now, which is its `--delay` if it has one, or to a delay that's longer than `--window`.

@@ -146,7 +146,22 @@ then shows the gains in dB. It needs a `--rate` over 250.
 **A response is only approximate for a noisy, clipping or compressing branch.** Rounding to s16 is noise
 too, so don't set `--level` much lower than it needs to be.
 
-The last line comes only if the rig finds options that lower the worst loss by 1.0 dB or more. It never
+A filter that works on each block alone has no one response, since it matters where in a block the click
+falls. So the rig lines up the probes' outputs by their clicks, and compares each with the first. If any
+sample differs by over an eighth of the first probe's peak, it prints the figures but no advice, exits
+with 3, and ends with:
+
+    The figures can't be trusted, since low answers each click differently.
+
+A loud hum or a thump at the start does that too, and so does sound that comes over 4,096 samples ahead
+of the click, where the first probe has no room for it. These differences go unnoticed:
+- Those of at most an eighth of the peak in each sample. A gain may drift by about 1 dB, and many small
+  differences can add up to far more at one pitch.
+- Those at places in a block where no click falls. The clicks are 7,919 samples apart, so they hardly move
+  within a block of 48, 80 or 240, and not at all within one of 7,919. More `--probes` try more places.
+- Those that begin after the last probe, or that only a louder, quieter or longer sound brings out.
+
+The line of advice comes only if the rig finds options that lower the worst loss by 1.0 dB or more. It never
 applies them itself: give them in place of your own `--delay` and `--invert`. The first branch keeps
 its delay and sign, and no other moves by over 10 ms, or beyond `--window`. If a measured delay is
 longer than `--window`, there's no advice.
@@ -163,7 +178,7 @@ band first.
 | 0 | All went well, whatever the loss |
 | 1 | A branch failed, stopped short, couldn't be measured, was still sounding after `--window`, or hid the click and was silent all through the mix |
 | 2 | The command line is wrong, or the input is unreadable, ends in the middle of a sample or is the same file as the output |
-| 3 | A delay varies between probes, or a branch was seen to gain or lose samples during the mix. For `response`, a delay varies or is unknown, even with `--delay` |
+| 3 | A delay varies between probes, or a branch was seen to gain or lose samples during the mix. For `response`, a delay varies or is unknown, even with `--delay`, or a branch answers each click differently |
 | 4 | The output couldn't be written. A closed pipe gives 141 |
 
 A mix of three branches takes about 10 MB of memory however long it is. More branches or a larger window
@@ -199,6 +214,9 @@ Proved, for every input:
 - **Advice.** The worst loss is the largest at any whole Hz that counts, and none in the range is left
   out. Worked out again with the advised delays and signs, it's what was promised, and at least 1.0 dB
   lower. `mix` never looks for advice. Working out each pitch's loss, and whether it counts, is only tested.
+- **Trusting a response.** `response` gives advice, or exits with 0, only if no branch was marked as
+  answering differently. A branch escapes that mark only if it passed a comparison for every probe after
+  the first. The comparison itself is only tested.
 - **Pushing out the end.** The silence after the recording is long enough to push a whole window out of
   a branch, even one that drops its last block, if its blocks are no longer than was measured. If its
   input needed is unknown or over a window, the silence is at least two windows. As much again is queued,
@@ -227,8 +245,8 @@ Only tested, with simulated filters and with real processes:
 - The count of clipped samples, and the report's words, including the branch that it names.
 - That a slip during the mix is noticed, and that a plain delay isn't accused of one. A few plain delays
   that fill their last block are accused all the same (see REVIEWS.md).
-- The click's level, the gains, and that `sum` is what `mix` gives. It isn't for a filter that works on
-  each block alone, or whose answer starts over 4,096 samples before the click (see REVIEWS.md).
+- The click's level, the gains, and that `sum` is what `mix` gives, for a linear branch that answers
+  every click alike.
 - That advice is found when there is some, the best for two branches and a cure for a bank, and that
   it's accepted as printed.
 

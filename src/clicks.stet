@@ -85,3 +85,14 @@ pub fn steady_shift(shifts: [Int?]) -> Int? {
 pub spec fn is_steady(shifts: [Int?]) -> Bool {
   shifts.size > 0 and every shift in shifts { shift is not none and shift == shifts[0] }
 }
+
+// Whether a later probe's output differs from the first's anywhere by over an eighth of the first's
+// peak, once they're lined up by their clicks. Where either has no output, it counts as silent.
+pub fn answers_differently(format: Format, first: [Sample], later: [Sample], probe: Int) -> Bool {
+  peak = first.map(sample => format.value(sample).abs()).max_by(size => size) else 0.0
+  lead = position(probe) - position(0)
+  any at in 0..max(lead + first.size, later.size) {
+    difference = format.value(later.get(at) else 0) - format.value(first.get(at - lead) else 0)
+    8.0 * difference.abs() > peak
+  }
+}

@@ -49,3 +49,23 @@ expect position(0) == 4096 and position(7) == 59529
 expect steady_shift([-3, -3, -3]) == -3
 expect steady_shift([7, 7, 8, 7]) is none
 expect steady_shift([7, none, 7]) is none and steady_shift([none, none]) is none
+
+fn sound_of(format: Format, values: [Int]) -> List<Sample> {
+  values.map(value => if format is :s16 { i32(value) } else { samples.of_float(F32(value) / 64.0) })
+}
+
+test "answers differ by over an eighth of the first's peak, even where one has no output" {
+  format = each(Format.all)
+  (size, differs) = each((10, false), (-10, false), (11, true), (-11, true))
+  lead = List.filled(2 * 7919, 0)
+  pairs: List<(List<Int>, List<Int>)> = [
+    ([0, -80], lead + [0, size - 80]),
+    ([0, -80], [size] + lead[1..] + [0, -80]),
+    ([0, -80], lead + [0, -80, size]),
+    ([0, -80, size], lead + [0, -80]),
+  ]
+  for (first, later) in pairs {
+    expect answers_differently(format, sound_of(format, first), sound_of(format, later), 2)
+      == differs
+  }
+}

@@ -145,6 +145,16 @@ fn response(all: [Branch], options: Options) -> u8 {
     options.rate is some(given) and responses.has_every_hz(judged, given)
   }
 
+  // There's no advice and no exit code of 0 if a branch was found to answer each click differently.
+  claim before probes.measure_all(_, setup, _, _, _) { setup.keeps_response }
+  claim before advice.find(_, _, _, _) {
+    every take_measurements returned found { are_trusted(found) }
+  }
+
+  claim if succeeds and result == 0 {
+    every take_measurements returned found { are_trusted(found) }
+  }
+
   rate = options.rate_for_response()
   measured = take_measurements(all, options, keeps_response: true)
   planned = plans.make(measured)
@@ -168,6 +178,12 @@ fn response(all: [Branch], options: Options) -> u8 {
   )
   names = all.map(branch => branch.name)
   io.write_stdout("\n" + report.response(names, pitches, settings, rate))
+  if measured.first_where(branch => branch.answers_differently) is some(fickle) {
+    io.write_stdout(
+      "The figures can't be trusted, since {fickle.name} answers each click differently.\n"
+    )
+    return delay_varies
+  }
 
   // Advice lists every delay. One that's longer than the window can't be stated, and a shorter one
   // in its place could cut off that branch's end.
@@ -177,6 +193,10 @@ fn response(all: [Branch], options: Options) -> u8 {
   }
 
   0
+}
+
+spec fn are_trusted(measured: [Measurement]) -> Bool {
+  every branch in measured { not branch.answers_differently }
 }
 
 fn mix(all: [Branch], options: Options) -> u8 {

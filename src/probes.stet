@@ -12,11 +12,12 @@ pub data Measurement {
   shifts: List<Int?>,  // how many samples later the click came out in each probe, if it was found
   need: Need,
   count: Count = Count {},
-  longest_run: Int = 0,           // the most input that any run was given
-  noise: Level = 0,               // the loudest that it gets when it's given only silence
-  outlasts_window: Bool = false,  // whether a probe heard more than that after the window
-  reaches_limit: Bool = false,    // whether a probe's output may have been clipped
-  response: List<Sample> = [],    // the first probe's output, if the setup asks for it
+  longest_run: Int = 0,               // the most input that any run was given
+  noise: Level = 0,                   // the loudest that it gets when it's given only silence
+  outlasts_window: Bool = false,      // whether a probe heard more than that after the window
+  reaches_limit: Bool = false,        // whether a probe's output may have been clipped
+  response: List<Sample> = [],        // the first probe's output, if the setup asks for it
+  answers_differently: Bool = false,  // whether a later probe's output was unlike that response
   stated_delay: Int? = none,
   is_inverted: Bool = false,  // whether the user wants it subtracted
 }
@@ -123,10 +124,18 @@ fn measure(branch: Branch, setup: Setup, probe_count: Size, stated_delay: Int?) 
   // A click that isn't found fails the run, unless the user has stated the delay.
   claim if succeeds and stated_delay is none { not result.is_delay_unknown() }
 
+  // A response is only trusted if every later probe was compared with it, and was like it.
+  claim if succeeds and setup.keeps_response and not result.answers_differently {
+    clicks.answers_differently.calls.size == max(probe_count - 1, 0)
+      and every clicks.answers_differently returned differs { not differs }
+  }
+
   need = needs.measure(branch, setup)
   var shifts = List<Int?>(), surpluses = List<Int>(), longest_probe = 0, late_level: Level = 0
-  var reaches_limit = false, response = List<Sample>()
+  var reaches_limit = false, response = List<Sample>(), answers_differently = false
   for probe in 0..probe_count {
+    invariant if setup.keeps_response { clicks.answers_differently.calls.size == max(probe - 1, 0) }
+
     sent_at = clicks.position(probe)
     input = clicks.make(setup.click, sent_at, need.silence_to_flush(setup.window))
     output = run_to_end(branch, setup, input)
@@ -144,7 +153,12 @@ fn measure(branch: Branch, setup: Setup, probe_count: Size, stated_delay: Int?) 
     after_window = output[min(sent_at + 1 + setup.window, output.size)..]
     late_level = max(late_level, setup.format.loudest(after_window))
     reaches_limit = reaches_limit or setup.format.reaches_limit(output)
-    if probe == 0 and setup.keeps_response { response = output }
+    if not setup.keeps_response { continue }
+    if probe == 0 {
+      response = output
+    } else if clicks.answers_differently(setup.format, response, output, probe) {
+      answers_differently = true
+    }
   }
 
   (noise, silence_size, silent_surplus) = listen_to_silence(branch, setup, need)
@@ -161,6 +175,7 @@ fn measure(branch: Branch, setup: Setup, probe_count: Size, stated_delay: Int?) 
     outlasts_window,
     reaches_limit,
     response,
+    answers_differently,
     stated_delay,
   }
 }
