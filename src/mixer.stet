@@ -64,6 +64,11 @@ pub fn run(
     }
   }
 
+  // A branch's NaN or infinity never goes into the mix.
+  claim before Aligner.add(_, _, sound) {
+    every sample in sound { setup.format.is_finite(sample) }
+  }
+
   // Just the inverted branches are subtracted.
   claim before Mixer.write(writing, _) {
     writing.is_inverted == measured.map(branch => branch.is_inverted)

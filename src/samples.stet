@@ -33,6 +33,10 @@ pub fn Format.value(self, sample: Sample) -> F64 {
   }
 }
 
+pub fn Format.is_finite(self, sample: Sample) -> Bool {
+  self is :s16 or float_of(sample).is_finite()
+}
+
 // In dB of full scale.
 pub type ClickLevel = Int where -60 <= it <= -1
 
