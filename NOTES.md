@@ -23,6 +23,7 @@
     No whole Hz that counts loses more.
 11. With `--trim`, branches that only delay my sound put each sample exactly where it is in the recording.
 12. Without `--trim`, every answer is as it was before there was such an option.
+13. A branch's NaN or infinity never reaches the mix, and never passes without a word.
 
 ## Other rules
 - A branch is started many times while it's measured, but never beside another copy of itself.
@@ -79,9 +80,16 @@
   the mix succeeds. Fixed-point filters stick like that, and no window would be long enough. Steady
   means that each eighth of what the rig hears after the window has the same peak.
 - The mix fails if a branch gives less than a quarter window of output to check its end by.
-- If an end is cut off or a branch seems dead, and a delay also slips, each is reported, and the exit
-  code is 1.
-- f32 sums aren't clipped, and negative zero is written as zero.
+- A NaN or infinite sample that a branch gives during the mix counts as zero, whatever the recording
+  held. The whole mix is written, and the run ends with 1.
+  - Each such branch is named once, as soon as the sample comes, so before the other warnings.
+  - It's named for a sample that `--trim` leaves out, too, or one after the window. There the check of
+    its end still hears the sample as it came, and so as sound.
+  - Unreadable input, half a sample and lost output keep their own exit codes.
+- If an end is cut off, or a branch seems dead or isn't finite, and a delay also slips, each is reported,
+  and the exit code is 1.
+- f32 sums aren't clipped, so one of finite samples can be infinite, past 3.4e38. Negative zero is written
+  as zero.
 - `--trim` leaves out as many samples from the start of the mix as the report's overall delay, whatever
   they hold. A negative delay puts that much silence first instead, no faster than the recording comes in.
   - The mix ends with the recording, unless a branch is still sounding. Then it ends where it would

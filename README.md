@@ -65,6 +65,10 @@ go ahead anyway, state the delay yourself, as in `--delay high=12`. An s16 sum t
 clipped, and the rig says at how many samples. `--invert high` subtracts that branch instead of adding
 it. All three commands take the same options.
 
+If an f32 branch gives NaN or infinity during the mix, that sample counts as zero, so the other bands'
+sound is kept. The rig names the branch at once, writes the whole mix and exits with 1. That goes for a NaN
+that came from the recording too.
+
 A noise gate may swallow the click, and a hum may drown it. Such a branch fails the run, unless you
 state its delay. Then the report gives its delay as `unknown`, and it's lined up as you said. It might
 be dead, so if it adds only zeros to the mix, the rig says so and exits with 1.
@@ -176,7 +180,7 @@ band first.
 | Exit code | Meaning |
 |-|-|
 | 0 | All went well, whatever the loss |
-| 1 | A branch failed, stopped short, couldn't be measured, was still sounding after `--window`, or hid the click and was silent all through the mix |
+| 1 | A branch failed, stopped short, couldn't be measured, was still sounding after `--window`, gave NaN or infinity, or hid the click and was silent all through the mix |
 | 2 | The command line is wrong, or the input is unreadable, ends in the middle of a sample or is the same file as the output |
 | 3 | A delay varies between probes, or a branch was seen to gain or lose samples during the mix. For `response`, a delay varies or is unknown, even with `--delay`, or a branch answers each click differently |
 | 4 | The output couldn't be written. A closed pipe gives 141 |
@@ -229,6 +233,9 @@ Proved, for every input:
   samples as in a run that measured it. One that drops or fills blocks may be off by two measured blocks,
   less two samples. A steady branch whose block is one sample, and whose runs all agreed, is accused of
   any difference, with or without `--delay`.
+- **NaN and infinity.** Only finite samples are lined up for the mix. One that isn't becomes zero, and no
+  other is changed. A mix succeeds only if every sample that the branches gave was finite. Telling which
+  are finite, and naming the branch, are only tested.
 - **The recording.** `mix` starts no branch and writes no sample unless its check for one file on both
   sides has passed. The check itself is only tested.
 - **Success.** A mix succeeds only if no write failed, no branch was seen to end badly or stop short,

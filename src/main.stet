@@ -200,8 +200,8 @@ spec fn are_trusted(measured: [Measurement]) -> Bool {
 }
 
 fn mix(all: [Branch], options: Options) -> u8 {
-  // Exit code 0 means that the mix ran to its end, and no branch slipped, was cut off or seems
-  // dead.
+  // Exit code 0 means that the mix ran to its end, and no branch slipped, was cut off, seems dead
+  // or gave a sample that wasn't finite.
   claim if succeeds and result == 0 {
     any mixer.run returned outcome { is_whole(outcome) }
   }
@@ -228,7 +228,7 @@ fn mix(all: [Branch], options: Options) -> u8 {
   outcome = mixer.run(all, measured, plan, options.setup(), options.trim)
   for line in report.warnings(outcome) { io.print_error(line) }
   if outcome.endings.any(((_, ending)) => ending.is_cut_off) { return branch_failed }
-  if not outcome.silent.is_empty() { return branch_failed }
+  if not outcome.silent.is_empty() or not outcome.is_finite { return branch_failed }
   if outcome.slips.is_empty() { 0 } else { delay_varies }
 }
 
@@ -243,6 +243,7 @@ fn is_output_the_input() -> Bool {
 spec fn is_whole(outcome: mixer.Outcome) -> Bool {
   outcome.slips.is_empty()
     and outcome.silent.is_empty()
+    and outcome.is_finite
     and every named in outcome.endings { named.1 is :quiet | :stuck }
 }
 

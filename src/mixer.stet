@@ -20,6 +20,7 @@ pub data Outcome {
   slips: List<(Text, Int)>,  // the branches that gained or lost samples, and how many they gained
   endings: List<(Text, Ending)>,  // for every branch
   silent: List<Text>,  // the branches whose delay is unknown, and that gave only zeros
+  is_finite: Bool,  // whether all that the branches gave was. Any that wasn't has been reported.
   overhang: Overhang?,
 }
 
@@ -28,6 +29,7 @@ pub data Overhang { samples: Int, name: Text }
 
 type Mixer {
   format: Format,
+  names: List<Text>,
   flush_size: Int,
   reaches: List<Int>,  // how far past the input's end each branch's output goes into the mix
   is_inverted: List<Bool>,
@@ -38,6 +40,7 @@ type Mixer {
   input_size: Int = 0,
   has_input_ended: Bool = false,
   clipped: Int = 0,
+  not_finite: List<Int> = [],  // the branches that have given NaN or infinity
 }
 
 // There's no timeout, since live input may pause, and a branch may think for as long as its input
@@ -67,6 +70,11 @@ pub fn run(
   // A branch's NaN or infinity never goes into the mix.
   claim before Aligner.add(_, _, sound) {
     every sample in sound { setup.format.is_finite(sample) }
+  }
+
+  // Nor does it pass unnoticed, wherever it comes.
+  claim if succeeds and result.is_finite {
+    every Pipes.next returned output { is_all_finite(setup.format, output) }
   }
 
   // Just the inverted branches are subtracted.
@@ -114,6 +122,7 @@ pub fn run(
   flush_size = flush_sizes.max() else panic("there's a branch")
   var mixer = Mixer {
     format: setup.format,
+    names: all.map(branch => branch.name),
     flush_size,
     reaches: List.filled_by(measured.size, i => flush_size - measured[i].advance(plan.shifts[i])),
     is_inverted: measured.map(branch => branch.is_inverted),
@@ -123,7 +132,14 @@ pub fn run(
     input: Decoder(setup.format),
   }
 
-  while not mixer.pipes.is_finished() { mixer.step() }
+  while not mixer.pipes.is_finished() {
+    invariant mixer.format == setup.format
+    invariant if mixer.not_finite.is_empty() {
+      every Pipes.next returned output { is_all_finite(setup.format, output) }
+    }
+
+    mixer.step()
+  }
 
   last_parts = mixer.aligner.finish(mixer.due()) catch StoppedShort(e) {
     fail BranchError { name: all[e.branch].name, problem: :stopped_short(e.missing) }
@@ -146,7 +162,8 @@ pub fn run(
   if not is_trimmed or overhang is not none { mixer.write(last_parts) }
   if mixer.input.is_mid_sample() { fail InputError.half_sample }
 
-  Outcome { clipped: mixer.clipped, slips, endings, silent, overhang }
+  is_finite = mixer.not_finite.is_empty()
+  Outcome { clipped: mixer.clipped, slips, endings, silent, is_finite, overhang }
 }
 
 // Returns none if the mix can do without these last parts, since that cuts off no branch's end. An
@@ -197,7 +214,17 @@ spec fn pushes_out_window(silence: Int, need: Need, window: Int) -> Bool {
 // The position that the mix has to reach, to carry all of the input so far.
 fn Mixer.due(self) -> Int { @input_size + @aligner.delay }
 
+spec fn is_all_finite(format: Format, output: (Int, List<Sample>)?) -> Bool {
+  (_, sound) = output else return true
+  every sample in sound { format.is_finite(sample) }
+}
+
 fn Mixer.step(edit self) {
+  claim if succeeds and @not_finite.is_empty() {
+    (old @not_finite).is_empty()
+      and every Pipes.next returned output { is_all_finite(@format, output) }
+  }
+
   if @wants_input() {
     (_, input) = tasks.race(() => @pipes.wait(), () => Stdin.read(chunk_bytes))
     @handle_input(input)
@@ -205,11 +232,23 @@ fn Mixer.step(edit self) {
     @pipes.wait()
   }
 
-  while @pipes.next() is some((branch, sound)) {
-    @aligner.add(branch, @tails[branch].receive(sound))
-  }
+  while @pipes.next() is some((branch, sound)) { @receive(branch, sound) }
 
   @write(@aligner.take_ready(@due()))
+}
+
+// A branch that isn't finite is named at once, since a live mix may never end, and a failure may
+// end any mix early.
+fn Mixer.receive(edit self, branch: Int, take sound: List<Sample>) {
+  claim @not_finite.is_empty()
+    == ((old @not_finite).is_empty() and every sample in old sound { @format.is_finite(sample) })
+
+  if not sound.all(sample => @format.is_finite(sample)) and not @not_finite.has(branch) {
+    @not_finite.push(branch)
+    io.print_error("The output of {@names[branch]} wasn't finite during the mix.")
+  }
+
+  @aligner.add(branch, @tails[branch].receive(@format, sound))
 }
 
 // Input is read only when the mix can't go on without it. So a slow branch or a slow reader holds

@@ -28,17 +28,26 @@ pub fn Tail.end_mix_at(edit self, limit: Int) {
   @limit = limit
 }
 
-// Returns the part of the branch's next output that belongs in the mix.
-pub fn Tail.receive(edit self, take sound: List<Sample>) -> List<Sample> {
+// Returns the part of the branch's next output that belongs in the mix, with zero for each sample
+// that isn't finite. The overrun is kept as it came.
+pub fn Tail.receive(edit self, format: Format, take sound: List<Sample>) -> List<Sample> {
   // No sample goes unchecked: it's either mixed or kept as overrun, and only past the limit.
-  claim result == (old sound)[..result.size]
-    and @overrun == old @overrun + (old sound)[result.size..]
+  claim result.size <= (old sound).size and @overrun == old @overrun + (old sound)[result.size..]
+  claim every k, sample in result {
+    sample == if format.is_finite((old sound)[k]) { (old sound)[k] } else { 0 }
+  }
+
+  claim every sample in result { format.is_finite(sample) }
   claim @mixed == old @mixed + result.size and @limit == old @limit
   claim result.size == (old sound).size or (@limit is some(limit) and @mixed >= limit)
   claim @is_silent == (old @is_silent and every sample in result { sample == 0 })
 
   if @limit is some(limit) {
     @overrun.append(sound.split_off((limit - @mixed).clamp(0, sound.size)))
+  }
+
+  for edit sample in sound {
+    if not format.is_finite(sample) { sample = 0 }
   }
 
   @mixed += sound.size

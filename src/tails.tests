@@ -8,11 +8,11 @@ fn ending_of_floats(overrun: [F32]) -> Ending {
 
 test "output is divided at the limit, wherever its chunks end" {
   var tail = Tail()
-  expect tail.receive([1, 2]) == [1, 2]
+  expect tail.receive(:s16, [1, 2]) == [1, 2]
   tail.end_mix_at(4)
-  expect tail.receive([3]) == [3]
-  expect tail.receive([4, 5]) == [4]
-  expect tail.receive([6]) == []
+  expect tail.receive(:s16, [3]) == [3]
+  expect tail.receive(:s16, [4, 5]) == [4]
+  expect tail.receive(:s16, [6]) == []
   expect tail.overrun == [5, 6]
 }
 
