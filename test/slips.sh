@@ -49,3 +49,32 @@ head -c 206 long | expect_exit 0 "$PROGRAM" mix a="(head -c 880 /dev/zero; cat) 
 # This fills its last block, which puts it over a window ahead of some runs, though of no probe.
 expect_exit 0 "$PROGRAM" mix --probes 2 a='dd bs=100000 iflag=fullblock conv=sync status=none' < short
 cmp out short
+
+cat > pad.py <<'END'
+# Passes s16 samples on at once, and fills its last block of 1,024 when its input ends.
+import os
+n = 0
+while b := os.read(0, 65536): n += os.write(1, b)
+os.write(1, bytes(-n % 2048))
+END
+
+# Mixes the file `in`, and checks that nothing follows the report.
+expect_no_warning() {
+  expect_exit 0 "$PROGRAM" mix "$@" < in
+  tail -n 1 err | grep -q '^With the wait for input'
+}
+
+cp short in
+expect_no_warning --window 33268 a='python3 pad.py'
+cmp out short
+head -c 32640 long > in
+expect_no_warning a='python3 pad.py'
+
+# This pipeline's second answer is one block of 256, which shows nothing of the block of 441.
+fill='dd iflag=fullblock conv=sync status=none'
+head -c 33064 long > in
+expect_no_warning a="(head -c 660 /dev/zero; cat) | $fill bs=882 | (head -c 256 /dev/zero; cat) | $fill bs=512"
+
+# A loss that no last block could explain is still reported.
+expect_exit 3 "$PROGRAM" mix a="($(losing 100000 3072)) | python3 pad.py" < long
+expect_line err "^The delay of a didn't hold during the mix: it lost "
