@@ -1,3 +1,6 @@
+import server/scenarios { CommandResult, run_command }
+import ./fake_filter { with_filters }
+import ./fake_stages
 import ./needs { Answer }
 
 fn blocks_of(block: Int) -> Need {
@@ -12,4 +15,60 @@ test "a run is shortened by whole blocks, unless too little would be left" {
   expect shorten(45000, 12015, blocks_of(9000)) == 12015
   expect shorten(45001, 12015, blocks_of(9000)) == 9001
   expect shorten(40000, 12015, :never_at_rest) == 12015
+}
+
+// Takes the place of main. It measures some stages as `mix` would, and then judges the count of a
+// mix of every length, as it is and with a slip of the given size either way.
+fn judge_every_length() -> u8 {
+  [text, number] = Env.args() else panic("it's given stages and a slip")
+  slip = number.to_int() else panic("a slip is a number")
+  all: List<Branch> = [Branch { name: "a", command: "stages={text}" }]
+  setup = Setup { format: :s16, click: 16384, window: 2400, timeout: 30s, settle: 100ms }
+  measured = confirm_all(all, probes.measure_all(all, setup, 2, [], []), setup) catch _ { return 1 }
+  stages = fake_stages.parse(text)
+
+  // The surpluses repeat after a multiple of both blocks.
+  for size in 2 * setup.window..2 * setup.window + 512 * 512 {
+    surplus = fake_stages.surplus(stages, size)
+    if measured[0].slip(surplus) is not none {
+      Console.print("a mix of {size} samples is accused")
+      return 3
+    }
+
+    if [-slip, slip].any(gained => measured[0].slip(surplus + gained) is none) {
+      Console.print("a mix of {size} samples hides a slip")
+      return 3
+    }
+  }
+
+  0
+}
+
+type BlockSize = Int where 1 <= it <= 512
+
+test "no mix through two stages that drop or fill is accused, but a slip of three blocks of each is" (
+  delays: (u8, u8),
+  blocks: (BlockSize, BlockSize),
+) with scenarios {
+  set_time_limit(120s)
+
+  first = "delay:{delays.0},{each("drop", "fill", "pad")}:{blocks.0}"
+  second = "delay:{delays.1},{each("hold", "drop", "fill", "pad")}:{blocks.1}"
+  with_filters(judge_every_length, () => {
+    expect run_command("{first},{second} {3 * (blocks.0 + blocks.1)}") == CommandResult {}
+  })
+}
+
+test "nor is one whose blocks are hidden by a delay, by each other or by a buffer" with scenarios {
+  (stages, slip) = each(
+    ("delay:330,fill:441,delay:128,fill:256", 2091),
+    ("pad:1024", 3072),
+    ("pad:511,pad:512", 3069),
+    ("delay:510,drop:511,delay:250,drop:256", 2301),
+    ("pad:500,hold:64", 1500),
+    ("hold:64,pad:500,drop:3", 1509),
+  )
+  with_filters(judge_every_length, () => {
+    expect run_command("{stages} {slip}") == CommandResult {}
+  })
 }

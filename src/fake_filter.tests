@@ -23,14 +23,21 @@
 //   stop=N     ends once it has written N samples, with the exit code in code=N
 //   hang=1     never ends
 //   tick=N     stops reading after stop=N, and writes a sample of silence every N ms for ever
+//   stages=…   then passes its output through those stages, as fake_stages describes
 import io
 import tasks
 import server/scenarios
+import ./fake_stages
+
+fn text_setting(name: Str) -> Text? {
+  line = Env.args().last() else panic("sh is given a command")
+  word = try line.words().first_where(word => word.starts_with("{name}="))
+  Text(word[name.size + 1..])
+}
 
 fn setting(name: Str, default: Int) -> Int {
-  line = Env.args().last() else panic("sh is given a command")
-  word = line.words().first_where(word => word.starts_with("{name}=")) else return default
-  word[name.size + 1..].to_int() else panic("a setting is a number")
+  text = text_setting(name) else return default
+  text.to_int() else panic("a setting is a number")
 }
 
 pub fn to_bytes(sound: [Int]) -> List<u8> {
@@ -70,7 +77,8 @@ fn filter() -> u8 {
   var line = List.filled(delay, 0), written = 0
   var unread = to_bytes(List.filled(setting("prefill", 0), 0))
   var heard = List<Int>(), made = List<Int>(), held = List<Int>(), offset = 0
-  io.write_stdout(to_bytes(List.filled(setting("prepend", 0), 0)))
+  var stages = text_setting("stages").map(text => fake_stages.parse(text)) else []
+  io.write_stdout(to_bytes(fake_stages.pass(edit stages, List.filled(setting("prepend", 0), 0))))
   while written < stop and io.read_stdin_chunk() is some(chunk) {
     unread.extend(chunk)
     whole = unread.size / block_bytes * block_bytes
@@ -91,12 +99,13 @@ fn filter() -> u8 {
 
     count = min(max(line.size - delay - ahead, 0), stop - written)
     held.extend(line[..count])
-    if held.size >= buffer { io.write_stdout(to_bytes(replace(edit held, []))) }
+    if held.size >= buffer { io.write_stdout(to_bytes(fake_stages.pass(edit stages, replace(edit held, [])))) }
     written += count
     line.remove_range(0, count)
     unread.remove_range(0, whole)
   }
 
+  held = fake_stages.pass(edit stages, held, is_last: true)
   if not held.is_empty() { io.write_stdout(to_bytes(held)) }
   while setting("tick", 0) > 0 and tasks.sleep(Duration.from_ms(setting("tick", 0))) is :woke {
     io.write_stdout(to_bytes([0]))

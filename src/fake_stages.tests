@@ -1,0 +1,51 @@
+// Stages of a pipeline that only delay the sound, but may drop or fill a last block. They're written
+// as in "delay:330,fill:441".
+
+pub type Kind =
+  | delay  // writes N samples of silence first
+  | hold   // works on N samples at a time, and passes on a last block as it is
+  | drop   // the same, but drops a last block that isn't full
+  | fill   // the same, but fills it with silence
+  | pad    // passes each sample on at once, and fills its last block when its input ends
+
+pub type Stage { kind: Kind, size: Int, taken: Int = 0, held: List<Int> = [] }
+
+pub fn parse(text: Str) -> List<Stage> {
+  text.split(',').map(word => {
+    (name, some(digits)) = word.cut(':') else panic("a stage is KIND:N")
+    kind = Kind.from_name(name) else panic("no such kind of stage")
+    size = digits.to_int() else panic("a stage's size is a number")
+    Stage { kind, size, held: List.filled(if kind is :delay { size } else { 0 }, 0) }
+  })
+}
+
+// Returns what comes out of the last stage for this much more input.
+pub fn pass(edit stages: [Stage], take sound: List<Int>, is_last: Bool = false) -> List<Int> {
+  for edit stage in stages {
+    stage.taken += sound.size
+    sound = replace(edit stage.held, []) + sound
+    if stage.kind is :delay { continue }
+    if is_last and stage.kind is :fill | :pad {
+      sound.grow_by(stage.taken.round_up(stage.size) - stage.taken, 0)
+    } else if stage.kind is :drop or (not is_last and stage.kind is not :pad) {
+      stage.held = sound.split_off(sound.size - sound.size % stage.size)
+    }
+  }
+
+  sound
+}
+
+// How many more samples come out than go in, in a run of this size.
+pub fn surplus(stages: [Stage], input_size: Int) -> Int {
+  var size = input_size
+  for stage in stages {
+    size = match stage.kind {
+      :delay => size + stage.size
+      :hold => size
+      :drop => size - size % stage.size
+      :fill | :pad => size.round_up(stage.size)
+    }
+  }
+
+  size - input_size
+}
