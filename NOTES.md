@@ -56,13 +56,16 @@
   unless its delay varied between probes or is unknown. Its count is compared with the probes'. That
   covers all that comes after the last probe's click, including the silence that the rig adds. A block
   is the size of its second answer, or the input needed if that's more.
-  - With a block of one sample, any difference counts.
+  - With a block of one sample, any difference counts, unless the branch fills a last block.
   - A branch that only holds its output back is allowed one sample, since resamplers round.
-  - One that drops or fills its last block is allowed two blocks, less two samples, and isn't checked
-    if its input needed isn't known.
+  - One that drops or fills its last block is allowed two blocks, less two samples. It also passes if
+    its count is within its play of every probe's. The output of a whole run grows in steps, and the
+    play is the input and the output from one step to the next, less two samples. The branch isn't
+    checked if its input needed isn't known, or if no step is found.
 - Before a mix, the rig makes sure that the probes' count has no slip in it. That takes one more run,
   which ends at the last click. If the counts differ, it takes another, with a click after all that was
-  counted. If that click has moved, the count is taken again, in runs that end by the last click. These
+  counted. If that click has moved, the count is taken again, in runs that end by the last click. A
+  branch that drops or fills a block is then given a few blocks at a time, to find its steps. All these
   runs are held to `--timeout`, and a branch that fails in one fails the run.
 - `--delay` also overrides a steady delay, and can't be longer than `--window`.
 - `--invert` has to name a branch, and no branch twice. Only the whole s16 result is clipped.

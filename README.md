@@ -79,9 +79,11 @@ same. A slip between two clicks shows as a delay that varies. **A slip before th
 4,096) passes for delay.** These slips go unnoticed:
 - Any slip in a branch whose delay varies or is unknown. A steady one is checked even with `--delay`.
 - One sample, in a branch that holds its output back.
-- Up to about three blocks, in a branch that drops or fills its last block. If such a branch's input
-  needed is unknown or over a window, any slip.
-- One within a branch's first two blocks, which can be measured as part of a block.
+- Up to about three blocks, in a branch that drops or fills its last block, since a slip can't be told
+  from that. It's so even if the branch passes each sample on at once, and only fills at the end. If two
+  stages drop or fill, it's three blocks of each. If such a branch's input needed is unknown or over a
+  window, any slip.
+- One within a branch's first three blocks, which can be measured as part of a block.
 - A gain and a loss that cancel out, and samples that a branch makes up for, or writes anyway, when
   its input ends.
 
@@ -90,8 +92,9 @@ it and the branch's delay add up to three quarters of a window. The probe then e
 click to be trusted, and nothing is mixed. A larger `--window` shows either as a slip.
 
 To learn what count to expect, `mix` runs each branch once or twice more than `measure` does, and a few
-more times if it slips. A pipeline of three or more stages that each drop a last block can, rarely, be
-taken for a slip. More `--probes` make that rarer.
+more times if it slips. One that drops or fills a last block gets three or four short runs too, or a few
+dozen if its answers hide that block. A pipeline of three or more stages that each drop or fill a last
+block can, rarely, be taken for a slip. More `--probes` make that rarer.
 
 ## Lining the mix up with the recording
 `--trim` takes the overall delay off, so that sample n of the mix belongs with sample n of the recording,
@@ -231,8 +234,9 @@ Proved, for every input:
   1% of full scale.
 - **Counting samples.** A branch isn't accused of slipping if it ends with as many extra or missing
   samples as in a run that measured it. One that drops or fills blocks may be off by two measured blocks,
-  less two samples. A steady branch whose block is one sample, and whose runs all agreed, is accused of
-  any difference, with or without `--delay`.
+  less two samples, or by as much as its last blocks were measured to move its count. A steady branch
+  whose block is one sample, whose runs all agreed and that was found to fill no last block, is accused
+  of any difference, with or without `--delay`.
 - **NaN and infinity.** Only finite samples are lined up for the mix. One that isn't becomes zero, and no
   other is changed. A mix succeeds only if every sample that the branches gave was finite. Telling which
   are finite, and naming the branch, are only tested.
@@ -250,8 +254,8 @@ Only tested, with simulated filters and with real processes:
 - Measuring the delay of a filter that spreads a click out, the input needed, the block size, the wait
   for input and a branch's noise, and telling a stuck level from a passing sound.
 - The count of clipped samples, and the report's words, including the branch that it names.
-- That a slip during the mix is noticed, and that a plain delay isn't accused of one. A few plain delays
-  that fill their last block are accused all the same (see REVIEWS.md).
+- That a slip during the mix is noticed, and that a plain delay isn't accused of one, if at most two of
+  its stages drop or fill a block. That includes measuring how far those can move its count.
 - The click's level, the gains, and that `sum` is what `mix` gives, for a linear branch that answers
   every click alike.
 - That advice is found when there is some, the best for two branches and a cure for a bank, and that

@@ -1,10 +1,10 @@
 // Makes sure that a mix's count of samples is compared with runs in which the branch didn't slip.
 // The probes run on past the last click, so a slip there is in their counts, and would pass as
-// normal.
+// normal. It also measures how far a last block that's dropped or filled can move that count.
 import tasks
 import ./branches { Branch, Setup }
 import ./clicks
-import ./needs { Need }
+import ./needs { Answer, Need }
 import ./probes { Count, Measurement }
 import ./samples { Sample }
 
@@ -29,26 +29,33 @@ pub fn confirm_all(
 fn confirm(branch: Branch, measured: Measurement, setup: Setup) -> Count {
   shift = clicks.steady_shift(measured.shifts) else return measured.count
   counter = Counter { branch, setup, need: measured.need, longest: measured.longest_run }
-  last_click = clicks.position(measured.shifts.size - 1)
-  surplus = counter.surplus_of(last_click)
-  if measured.count.is_kept and measured.count.surpluses[0] == surplus { return measured.count }
-
-  // Blocks make counts differ too, so only a click can tell whether the sound has moved.
-  if counter.shift_after_probes() == shift { return measured.count }
-
-  // A branch that has yet to answer shows nothing of its count, so it's given what it needs.
-  var end = last_click
-  if measured.need is :found(answer) and last_click + surplus <= answer.unprompted {
-    end = max(end, answer.needed + 1)
-  }
-
-  counter.count_up_to(end, measured.count.surpluses)
+  count = counter.count_without_slips(measured, shift)
+  if count.is_kept { return count }
+  :found(answer) = measured.need else return count
+  Count { ..count, play: counter.play(answer) }
 }
 
 // `longest` is the most input that the branch was given while it was measured.
 type Counter { branch: Branch, setup: Setup, need: Need, longest: Int }
 
 fn Counter.flush_size(self) -> Int { @need.silence_to_flush(@setup.window) }
+
+fn Counter.count_without_slips(self, measured: Measurement, shift: Int) -> Count {
+  last_click = clicks.position(measured.shifts.size - 1)
+  surplus = @surplus_of(last_click)
+  if measured.count.is_kept and measured.count.surpluses[0] == surplus { return measured.count }
+
+  // Blocks make counts differ too, so only a click can tell whether the sound has moved.
+  if @shift_after_probes() == shift { return measured.count }
+
+  // A branch that has yet to answer shows nothing of its count, so it's given what it needs.
+  var end = last_click
+  if @need is :found(answer) and last_click + surplus <= answer.unprompted {
+    end = max(end, answer.needed + 1)
+  }
+
+  @count_up_to(end, measured.count.surpluses)
+}
 
 // The delay of a click that comes after all that was counted, or none if it can't be found.
 fn Counter.shift_after_probes(self) -> Int? {
@@ -85,7 +92,36 @@ fn shorten(size: Int, end: Int, need: Need) -> Int {
   if shorter > max(clicks.position(0), answer.needed) { shorter } else { end }
 }
 
-fn Counter.surplus_of(self, size: Int) -> Int { @run(List.filled(size, i32(0))).size - size }
+// How many samples went into a whole run, and how many came out.
+data Sizes { input: Int, output: Int }
+
+// A branch's answers needn't show its blocks, but whole runs do, since their output grows in steps.
+// From one step to the next, the input grows by at least a block of the first stage that drops or
+// fills, and the output by at least a block of the last. Each moves a surplus by less than its
+// block.
+fn Counter.play(self, answer: Answer) -> Int? {
+  // With just one stage, these starts are next to the steps, which saves runs.
+  start = answer.needed + answer.block - 1
+  first = try @next_step(start, @output_size(start))
+  second = try @next_step(first.input + answer.block - 1, first.output)
+  (second.input - first.input - 1) + (second.output - first.output - 1)
+}
+
+// The shortest run of over `input` samples that gives more than `output`.
+fn Counter.next_step(self, input: Int, output: Int) -> Sizes? {
+  var found: Sizes? = none
+  _ = needs.smallest(@setup.window + @longest, extra => {
+    sizes = Sizes { input: input + extra, output: @output_size(input + extra) }
+    if sizes.output > output { found = sizes }
+    sizes.output > output
+  })
+
+  found
+}
+
+fn Counter.surplus_of(self, size: Int) -> Int { @output_size(size) - size }
+
+fn Counter.output_size(self, size: Int) -> Int { @run(List.filled(size, i32(0))).size }
 
 // A branch that fills a long last block may get further ahead of these runs than of any probe.
 fn Counter.run(self, input: [Sample]) -> List<Sample> {

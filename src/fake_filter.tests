@@ -99,7 +99,10 @@ fn filter() -> u8 {
 
     count = min(max(line.size - delay - ahead, 0), stop - written)
     held.extend(line[..count])
-    if held.size >= buffer { io.write_stdout(to_bytes(fake_stages.pass(edit stages, replace(edit held, [])))) }
+    if held.size >= buffer {
+      io.write_stdout(to_bytes(fake_stages.pass(edit stages, replace(edit held, []))))
+    }
+
     written += count
     line.remove_range(0, count)
     unread.remove_range(0, whole)

@@ -1,5 +1,5 @@
-// Stages of a pipeline that only delay the sound, but may drop or fill a last block. They're written
-// as in "delay:330,fill:441".
+// Stages of a pipeline that only delay the sound, but may drop or fill a last block. They're
+// written as in "delay:330,fill:441".
 
 pub type Kind =
   | delay  // writes N samples of silence first

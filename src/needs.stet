@@ -44,7 +44,7 @@ pub fn measure(branch: Branch, setup: Setup) -> Need {
 
 // Returns the smallest count, from 1 to `limit`, that's enough. After a count that isn't enough, it
 // only asks about larger ones.
-fn smallest<E>(limit: Int, is_enough: fn(Int) -> Bool fails E) -> Int? {
+pub fn smallest<E>(limit: Int, is_enough: fn(Int) -> Bool fails E) -> Int? {
   var too_few = 0, enough = 1
   while not is_enough(enough) {
     if enough >= limit { return none }

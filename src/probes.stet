@@ -32,7 +32,8 @@ pub fn Measurement.seems_dead(self, tail: Tail) -> Bool { @is_delay_unknown() an
 
 pub data Count {
   surpluses: List<Int> = [],  // how many more samples came out than went in, in each of some runs
-  is_kept: Bool = false,      // whether that was the same however long the input was
+  is_kept: Bool = false,  // whether that was the same however long the input was
+  play: Int? = 0,  // if not, the most that last blocks can make two surpluses differ, if it's known
 }
 
 // `other` is the surplus of one more run, which ends at another place in any block.
@@ -44,10 +45,11 @@ pub fn Count.new(take surpluses: List<Int>, other: Int) -> Count {
 // or lost on the way, unless blocks that weren't full at the end could explain that. A branch
 // whose delay varies or is unknown has been reported already.
 pub fn Measurement.slip(self, surplus: Int) -> Int? {
-  // A steady branch that works a sample at a time is held to its count, whatever was stated for it.
+  // A steady branch that works a sample at a time, and fills no last block, is held to its count,
+  // whatever was stated for it.
   claim if clicks.is_steady(@shifts) and @need is :found(answer) and answer.block == 1 {
     every known in @count.surpluses {
-      if @count.surpluses.all(other => other == known) {
+      if @count.surpluses.all(other => other == known) and (@count.is_kept or @count.play == 0) {
         result == if surplus == known { none } else { some(surplus - known) }
       }
     }
@@ -61,18 +63,25 @@ pub fn Measurement.slip(self, surplus: Int) -> Int? {
     }
   }
 
+  // Nor is it accused for a count that its last blocks could explain.
+  claim if not @count.is_kept and result is not none {
+    @count.play is some(play) and any known in @count.surpluses { (surplus - known).abs() > play }
+  }
+
   if clicks.steady_shift(@shifts) is none { return none }
-  beyond = surplus - surplus.clamp(try @count.surpluses.min(), try @count.surpluses.max())
-  if beyond.abs() > (try @allowance()) { beyond } else { none }
+  (least, most) = (try @count.surpluses.min(), try @count.surpluses.max())
+  beyond = surplus - surplus.clamp(least, most)
+  if beyond.abs() > (try @allowance(most - least)) { beyond } else { none }
 }
 
-// Two stages of a pipeline may each drop or fill a last block. A branch that keeps count only holds
-// its output back, though a resampler that seems to may still round its count the other way.
-fn Measurement.allowance(self) -> Int? {
+// Two stages of a pipeline may each drop or fill a last block, and the probes' `spread` shows only
+// some of that play. A branch that keeps count only holds its output back, though a resampler that
+// seems to may still round its count the other way.
+fn Measurement.allowance(self, spread: Int) -> Int? {
   match @need {
-    :found(answer) if answer.block == 1 => 0
+    :found(answer) if @count.is_kept and answer.block == 1 => 0
     _ if @count.is_kept => 1
-    :found(answer) => 2 * (answer.block - 1)
+    :found(answer) => max(2 * (answer.block - 1), (try @count.play) - spread)
     else => none
   }
 }
