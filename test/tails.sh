@@ -67,3 +67,25 @@ sys.stdout.buffer.write(array("f", (x / peak if peak else math.nan for x in soun
 END
 expect_exit 1 "$PROGRAM" mix --format f32 b='python3 filter.py float 0.9999 | python3 scaled.py' < f32
 expect_line err '^The end of b is cut off: '
+
+cat > tick.py <<'END'
+# Passes s16 samples on, and adds its argument to sample 100, as rare dither might.
+import sys
+from array import array
+n = 0
+while len(b := sys.stdin.buffer.read(8)) == 8:
+    x = array("h", b)
+    if n == 100: x[0] += int(sys.argv[1])
+    sys.stdout.buffer.write(x.tobytes())
+    sys.stdout.buffer.flush()
+    n += 4
+END
+
+# Sample 100 comes after the window, and before the silence in which the branch's noise is measured.
+printf '\1\0\2\0\3\0' > in
+expect_exit 0 "$PROGRAM" mix --window 64 wet='python3 tick.py -1' < in
+expect_line err '^The mix ends while wet still flickers by one step.$'
+cmp in out
+expect_exit 1 "$PROGRAM" mix --window 64 wet='python3 tick.py 2' < in
+expect_line err '^The end of wet is cut off: '
+cmp in out
