@@ -374,6 +374,29 @@ test "a branch that sticks at a faint level is mixed, with a warning" with scena
   })
 }
 
+const b_flickers = "The mix ends while b still flickers by one step."
+
+// The mix takes 17 samples past the recording, and as many again are only listened to.
+test "one step after the window only gets a warning, wherever it comes, and two steps don't"
+    with scenarios {
+  with_filters(main, () => {
+    (size, exit_code, complaint) =
+      each((1, 0, b_flickers), (-1, 0, b_flickers), (2, 1, b_is_cut_off))
+    options = each("", "--trim")
+    for at in 18..=34 {
+      expect run_mix("{options} b='thump={size} at={at}'", to_bytes([1000]), window: 16)
+        == Mixed { exit_code, sound: [1000], complaint }
+    }
+  })
+}
+
+test "a flicker doesn't excuse an end of one step before it, even with --trim" with scenarios {
+  with_filters(main, () => {
+    expect run_mix("{each("", "--trim")} b='echo=2 thump=1 at=30'", to_bytes([2]), window: 16)
+      == Mixed { sound: [2, 0, 1], complaint: b_flickers }
+  })
+}
+
 test "the faint echo of a steady sound isn't taken for a stuck level" with scenarios {
   with_filters(main, () => {
     mixed = run_mix("b=faint=28", to_bytes(List.filled(30, 1000)), window: 16)

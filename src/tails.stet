@@ -65,6 +65,11 @@ pub fn Tail.ending(self, format: Format, noise: Level, window: Size) -> Ending {
 
   claim if format is :s16 and result is :stuck { is_within(@overrun, 327) }
 
+  // One step either way may be dither that's too rare to have been heard, and never fails a mix.
+  claim if format is :s16 and @overrun.size >= window / 4 and is_within(@overrun, 1) {
+    not result.is_cut_off
+  }
+
   if @overrun.size < window / 4 { return :unheard }
   peak = format.loudest(@overrun)
   if is_quiet(format, peak, noise) { return :quiet }
