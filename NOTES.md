@@ -82,6 +82,9 @@
 - A branch that stays above that, at one steady level of at most 1% of full scale, gets a warning, and
   the mix succeeds. Fixed-point filters stick like that, and no window would be long enough. Steady
   means that each eighth of what the rig hears after the window has the same peak.
+- An s16 branch that's neither quiet nor stuck after the window, but stays within -1 to 1 there, gets a
+  warning that it flickers, and the mix succeeds. That changes no sample, so with `--trim` a flicker
+  between the recording's end and the window's still makes the mix longer.
 - The mix fails if a branch gives less than a quarter window of output to check its end by.
 - A NaN or infinite sample that a branch gives during the mix counts as zero, whatever the recording
   held. The whole mix is written, and the run ends with 1.

@@ -53,7 +53,8 @@ raise it. Its peak should come in the first three quarters.
 
 To check that it did, the rig sends as much silence again, and listens. If a branch is still sounding,
 the rig says that its end is cut off, and exits with 1. Run it again with a larger `--window`. A
-branch's own noise doesn't count, and nor does a sound that's lost in it. An echo that comes after
+branch's own noise doesn't count, and nor does a sound that's lost in it. An s16 branch that stays within
+-1 to 1 there, as rare dither does, only gets a warning that it "still flickers by one step". An echo that comes after
 both stretches of silence, with nothing in the second, can't be noticed. If the probes already hear a
 branch just after the window, the report says so before the mix starts.
 
@@ -231,7 +232,7 @@ Proved, for every input:
   passed. A negative delay shortens that window by as much.
 - **Checking the end.** All that a branch writes after that is checked. For s16, it passes without a
   word only if no sample is over twice the branch's noise, and with just a warning only if none is over
-  1% of full scale.
+  1% of full scale. If there's enough to check, and it stays within -1 to 1, it's never called cut off.
 - **Counting samples.** A branch isn't accused of slipping if it ends with as many extra or missing
   samples as in a run that measured it. One that drops or fills blocks may be off by two measured blocks,
   less two samples, or by as much as its last blocks were measured to move its count. A steady branch

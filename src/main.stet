@@ -244,7 +244,7 @@ spec fn is_whole(outcome: mixer.Outcome) -> Bool {
   outcome.slips.is_empty()
     and outcome.silent.is_empty()
     and outcome.is_finite
-    and every named in outcome.endings { named.1 is :quiet | :stuck }
+    and every named in outcome.endings { named.1 is :quiet | :stuck | :flickering }
 }
 
 fn run(action: Action) -> u8 {

@@ -117,6 +117,7 @@ fn ending_warning(name: Str, ending: Ending) -> Text? {
   match ending {
     :quiet => none
     :stuck => "The mix ends while {name} is stuck at a faint, steady level."
+    :flickering => "The mix ends while {name} still flickers by one step."
     :sounding => "The end of {name} is cut off: it was still sounding after --window."
     :unheard => "The end of {name} may be cut off: its output stopped too soon to tell."
   }

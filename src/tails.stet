@@ -6,6 +6,7 @@ import ./samples { Format, Level, Sample }
 pub table Ending | is_cut_off: Bool {
   quiet          | false
   stuck          | false  // faint and steady, as when a fixed-point filter can't round down to 0
+  flickering     | false  // within one step of s16, as with dither that seldom reaches it
   sounding       | true
   unheard        | true  // The output stopped too soon to tell.
 }
@@ -64,6 +65,7 @@ pub fn Tail.ending(self, format: Format, noise: Level, window: Size) -> Ending {
   }
 
   claim if format is :s16 and result is :stuck { is_within(@overrun, 327) }
+  claim if result is :flickering { format is :s16 and is_within(@overrun, 1) }
 
   // One step either way may be dither that's too rare to have been heard, and never fails a mix.
   claim if format is :s16 and @overrun.size >= window / 4 and is_within(@overrun, 1) {
@@ -74,7 +76,8 @@ pub fn Tail.ending(self, format: Format, noise: Level, window: Size) -> Ending {
   peak = format.loudest(@overrun)
   if is_quiet(format, peak, noise) { return :quiet }
   is_faint = peak <= format.full_scale / 100
-  if is_faint and is_steady(format, @overrun, peak) { :stuck } else { :sounding }
+  if is_faint and is_steady(format, @overrun, peak) { return :stuck }
+  if format is :s16 and peak <= 1 { :flickering } else { :sounding }
 }
 
 // Whether some of the branch's output is no more than it would go on giving for ever, as noise or

@@ -19,8 +19,16 @@ test "output is divided at the limit, wherever its chunks end" {
 test "the faintest sample in the overrun is heard, wherever it is" {
   var overrun = List.filled(5, i32(0))
   expect ending_of(overrun) == :quiet
-  overrun[each(0..5)] = each(1, -1)
+  at = each(0..5)
+  overrun[at] = each(1, -1)
+  expect ending_of(overrun) == :flickering
+  overrun[at] *= 2
   expect ending_of(overrun) == :sounding
+}
+
+test "one step only flickers if it isn't quiet, stuck or too short to tell" {
+  expect ending_of([0, 1, 0, 0], noise: 1) == :quiet
+  expect ending_of([1, -1, 1, 1]) == :stuck and ending_of([0, 1, 0]) == :unheard
 }
 
 test "a branch's own noise is quiet, up to twice its level" {
