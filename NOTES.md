@@ -1,11 +1,9 @@
 # Notes
 
 ## Open questions
-- **Should `--trim` cut off a branch that's still sounding when the recording ends?** The ticket wants the
-  mix as long as the recording, but rule 2 says that the end is never cut off, and the ticket doesn't lift
-  it. So rule 2 wins: the ringing is kept, and the run says how much longer the mix is. As without
-  `--trim`, that goes for a quicker branch's end too. Most real filters ring, so this happens unless the
-  recording ends in enough silence. If rule 2 may give way to `--trim`, the mix can always be cut.
+- **Should the report still say "The probes heard wet still sounding after --window." of a one-step
+  flicker?** The ticket says to "only warn" of a flicker, but speaks of the mix's end and not of measuring.
+  So the note stays, if a probe happens to hear one. It never changes the exit code.
 
 ## What must always hold
 1. Branches that only delay my sound line up to the exact sample.
@@ -99,7 +97,8 @@
 - `--trim` leaves out as many samples from the start of the mix as the report's overall delay, whatever
   they hold. A negative delay puts that much silence first instead, no faster than the recording comes in.
   - The mix ends with the recording, unless a branch is still sounding. Then it ends where it would
-    without `--trim`, and a warning gives the extra length and names the first such branch.
+    without `--trim`, and a warning gives the extra length and names the first such branch. That goes
+    for a quicker branch too, since `--trim` never cuts off an end.
   - A branch isn't still sounding if it's quiet, as after the window, or no louder than the level that
     it's stuck at. None is if the recording is empty, or if their sum is silent, which for f32 is up to
     2^-24 of full scale.

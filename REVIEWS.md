@@ -1,4 +1,6 @@
 # Reviews
+Since these were written, bugs 2 and 5 and the holes between pitches have been fixed. Bugs 1 and 3, and a
+branch that fades in, now get a warning. Bugs 4, 6 and 7 and the other gaps still stand.
 
 ## 2027-01-07, at e1fae2e
 Four bugs, none of them in `--trim` itself.
