@@ -82,8 +82,9 @@ same. A slip between two clicks shows as a delay that varies. **A slip before th
 - One sample, in a branch that holds its output back.
 - Up to about three blocks, in a branch that drops or fills its last block, since a slip can't be told
   from that. It's so even if the branch passes each sample on at once, and only fills at the end. If two
-  stages drop or fill, it's three blocks of each. If such a branch's input needed is unknown or over a
-  window, any slip.
+  stages drop or fill, add their blocks together. The input needed or the size of the branch's second
+  answer counts as the block if it's more. If such a branch's input needed is unknown or over a window,
+  any slip.
 - One within a branch's first three blocks, which can be measured as part of a block.
 - A gain and a loss that cancel out, and samples that a branch makes up for, or writes anyway, when
   its input ends.

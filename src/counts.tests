@@ -18,14 +18,17 @@ test "a run is shortened by whole blocks, unless too little would be left" {
 }
 
 // Takes the place of main. It measures some stages as `mix` would, and then judges the count of a
-// mix of every length, as it is and with a slip of the given size either way.
+// mix of every length, as it is and with a slip of three blocks either way. It's given the stages,
+// and their blocks added together.
 fn judge_every_length() -> u8 {
-  [text, number] = Env.args() else panic("it's given stages and a slip")
-  slip = number.to_int() else panic("a slip is a number")
+  [text, number] = Env.args() else panic("it's given stages and a block")
+  block = number.to_int() else panic("a block is a number")
   all: List<Branch> = [Branch { name: "a", command: "stages={text}" }]
   setup = Setup { format: :s16, click: 16384, window: 2400, timeout: 30s, settle: 100ms }
   measured = confirm_all(all, probes.measure_all(all, setup, 2, [], []), setup) catch _ { return 1 }
+  :found(answer) = measured[0].need else return 1
   stages = fake_stages.parse(text)
+  slip = 3 * max(block, answer.block)
 
   // The surpluses repeat after a multiple of both blocks.
   for size in 2 * setup.window..2 * setup.window + 512 * 512 {
@@ -46,7 +49,7 @@ fn judge_every_length() -> u8 {
 
 type BlockSize = Int where 1 <= it <= 512
 
-test "no mix through two stages that drop or fill is accused, but a slip of three blocks of each is" (
+test "no mix through two stages that drop or fill is accused, but a slip of three blocks is" (
   delays: (u8, u8),
   blocks: (BlockSize, BlockSize),
 ) with scenarios {
@@ -55,20 +58,21 @@ test "no mix through two stages that drop or fill is accused, but a slip of thre
   first = "delay:{delays.0},{each("drop", "fill", "pad")}:{blocks.0}"
   second = "delay:{delays.1},{each("hold", "drop", "fill", "pad")}:{blocks.1}"
   with_filters(judge_every_length, () => {
-    expect run_command("{first},{second} {3 * (blocks.0 + blocks.1)}") == CommandResult {}
+    expect run_command("{first},{second} {blocks.0 + blocks.1}") == CommandResult {}
   })
 }
 
 test "nor is one whose blocks are hidden by a delay, by each other or by a buffer" with scenarios {
-  (stages, slip) = each(
-    ("delay:330,fill:441,delay:128,fill:256", 2091),
-    ("pad:1024", 3072),
-    ("pad:511,pad:512", 3069),
-    ("delay:510,drop:511,delay:250,drop:256", 2301),
-    ("pad:500,hold:64", 1500),
-    ("hold:64,pad:500,drop:3", 1509),
+  (stages, block) = each(
+    ("delay:330,fill:441,delay:128,fill:256", 697),
+    ("pad:1024", 1024),
+    ("pad:511,pad:512", 1023),
+    ("delay:510,drop:511,delay:250,drop:256", 767),
+    ("pad:500,hold:64", 500),
+    ("hold:64,pad:500,drop:3", 503),
+    ("delay:1,fill:352,delay:63,drop:415", 767),  // Its second answer is 830 samples.
   )
   with_filters(judge_every_length, () => {
-    expect run_command("{stages} {slip}") == CommandResult {}
+    expect run_command("{stages} {block}") == CommandResult {}
   })
 }
