@@ -54,9 +54,9 @@ raise it. Its peak should come in the first three quarters.
 To check that it did, the rig sends as much silence again, and listens. If a branch is still sounding,
 the rig says that its end is cut off, and exits with 1. Run it again with a larger `--window`. A
 branch's own noise doesn't count, and nor does a sound that's lost in it. An s16 branch that stays within
--1 to 1 there, as rare dither does, only gets a warning that it "still flickers by one step". An echo that comes after
-both stretches of silence, with nothing in the second, can't be noticed. If the probes already hear a
-branch just after the window, the report says so before the mix starts.
+-1 to 1 there, as rare dither does, only gets a warning that it "still flickers by one step". An echo that
+comes after both stretches of silence, with nothing in the second, can't be noticed. If the probes already
+hear a branch just after the window, the report says so before the mix starts.
 
 `mix` refuses to write to the file that it's reading, as in `< f >> f`. With `< f > f` it refuses too,
 but your shell has emptied the file by then.

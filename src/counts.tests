@@ -29,9 +29,7 @@ fn judge_every_length() -> u8 {
   :found(answer) = measured[0].need else return 1
   stages = fake_stages.parse(text)
   slip = 3 * max(block, answer.block)
-
-  // The surpluses repeat after a multiple of both blocks.
-  for size in 2 * setup.window..2 * setup.window + 512 * 512 {
+  for size in 2 * setup.window..2 * setup.window + fake_stages.period(stages) {
     surplus = fake_stages.surplus(stages, size)
     if measured[0].slip(surplus) is not none {
       Console.print("a mix of {size} samples is accused")

@@ -49,3 +49,13 @@ pub fn surplus(stages: [Stage], input_size: Int) -> Int {
 
   size - input_size
 }
+
+// How many sizes of run it takes for the surpluses to repeat.
+pub fn period(stages: [Stage]) -> Int {
+  var multiple = 1
+  for stage in stages {
+    if stage.kind is :drop | :fill | :pad { multiple *= stage.size / stage.size.gcd(multiple) }
+  }
+
+  multiple
+}
