@@ -1,10 +1,5 @@
 # Notes
 
-## Open questions
-- **Should the report still say "The probes heard wet still sounding after --window." of a one-step
-  flicker?** The ticket says to "only warn" of a flicker, but speaks of the mix's end and not of measuring.
-  So the note stays, if a probe happens to hear one. It never changes the exit code.
-
 ## What must always hold
 1. Branches that only delay my sound line up to the exact sample.
 2. The end of the slowest branch is never cut off.
@@ -20,8 +15,7 @@
 10. Advice is never applied unasked. If I follow it, it's accepted, and I get the loss that it promised.
     No whole Hz that counts loses more.
 11. With `--trim`, branches that only delay my sound put each sample exactly where it is in the recording.
-12. Without `--trim`, every answer is as it was before there was such an option.
-13. A branch's NaN or infinity never reaches the mix, and never passes without a word.
+12. A branch's NaN or infinity never reaches the mix, and never passes without a word.
 
 ## Other rules
 - A branch is started many times while it's measured, but never beside another copy of itself.
@@ -44,8 +38,9 @@
   says so. If the other probes disagree, the report lists what they found. Its input needed is measured
   and its end is checked as for any branch. If all that it adds to the mix is zeros, the mix is written,
   and the run says so and ends with 1. That holds even if the input was silent or empty.
-- A branch fails if its output gets more than `--window` samples ahead of its input, if it ends before
-  its input does, or if it leaves a process running.
+- A branch fails if its output gets more than `--window` samples ahead of its input, or if it leaves a
+  process running. It also fails if it ends while its input needed is measured, or during a mix before
+  the recording does. One that quits with code 0 partway through a later probe can pass `measure`.
 - Of branches that tie for the slowest, the first is named.
 - What a branch writes before it has any input doesn't count as an answer.
 - "Input needed" is "over N" if a whole window got no answer, and "unknown" if the branch stayed busy
@@ -83,6 +78,8 @@
 - An s16 branch that's neither quiet nor stuck after the window, but stays within -1 to 1 there, gets a
   warning that it flickers, and the mix succeeds. That changes no sample, so with `--trim` a flicker
   between the recording's end and the window's still makes the mix longer.
+- The report's note that the probes heard a branch still sounding may appear for a one-step flicker. That
+  note never changes the exit code.
 - The mix fails if a branch gives less than a quarter window of output to check its end by.
 - A NaN or infinite sample that a branch gives during the mix counts as zero, whatever the recording
   held. The whole mix is written, and the run ends with 1.
