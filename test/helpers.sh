@@ -16,3 +16,10 @@ expect_exit() {
 expect_line() {
   grep -qE -- "$2" "$1" || { echo "expected '$2' in $1, but got: $(cat "$1")"; exit 1; }
 }
+
+# Checks that the file err has a report, and that just these lines follow it.
+expect_warnings() {
+  expect_line err '^With the wait for input'
+  sed '1,/^With the wait for input/d' err > warnings
+  for warning in "$@"; do echo "$warning"; done | diff - warnings
+}

@@ -83,3 +83,26 @@ expect_line err '^bands: a: it ended while a process that it had started was sti
 
 expect_exit 1 "$PROGRAM" measure a='cat /dev/zero'
 expect_line err '^bands: a: its output got more than --window samples ahead of its input$'
+
+# One branch sets the overall delay, and the other the wait for input.
+expect_exit 0 "$PROGRAM" measure --rate 16000 late='head -c 32 /dev/zero; cat' \
+  blocks='dd bs=512 iflag=fullblock status=none'
+diff - out <<'END'
+branch  delay  input needed  padding
+late       16             1        0
+blocks      0           256       16
+
+Overall delay: 16 samples (1.00 ms), set by late.
+With the wait for input: at least 255 samples (15.94 ms), set by blocks.
+END
+
+dd='dd bs=2 iflag=fullblock status=none'
+expect_exit 3 "$PROGRAM" measure dry=cat wet="$dd count=15000; $dd count=2 > /dev/null; cat"
+diff - out <<'END'
+branch   delay  input needed  padding
+dry          0             1        -
+wet     varies             1        -
+
+The delay of wet varies between probes: 0, 0, -2, -2, -2 samples.
+The branches can't be lined up, unless you state each varying delay with --delay.
+END

@@ -112,3 +112,8 @@ printf '\1\0\0@\3\0' > in
 expect_exit 0 "$PROGRAM" mix --invert twice twice='python3 fir.py -2' once='python3 fir.py 0 -1' < in
 expect_line err '^The output of twice is inverted, as --invert says.$'
 printf '\0\0\1\0\0@\3\0' | cmp - out
+
+printf '\7\0\11\0\5' > in
+expect_exit 2 "$PROGRAM" mix dry=cat late='head -c 2 /dev/zero; cat' < in
+expect_warnings 'bands: the input ends in the middle of a sample'
+printf '\0\0\16\0\22\0' | cmp - out

@@ -260,3 +260,42 @@ END
 
 expect_exit 3 "$PROGRAM" response --rate 1000 a='python3 early.py'
 expect_line out "^The figures can't be trusted, since a answers each click differently.$"
+
+# The rows stop at 20,000 Hz, and the advice quotes a name for the shell.
+expect_exit 0 "$PROGRAM" response --rate 48000 --delay 'a;b=3' dry=cat 'a;b=head -c 4 /dev/zero; cat'
+diff - out <<'END'
+branch  delay  input needed  padding
+dry         0             1        3
+a;b         2             1        0
+
+The delay of a;b is taken as 3 samples, as --delay says.
+Overall delay: 3 samples (0.06 ms), set by a;b.
+With the wait for input: at least 3 samples (0.06 ms), set by a;b.
+
+   Hz  dry  a;b  sum  loss
+  125  0.0  0.0  6.0   0.0
+  157  0.0  0.0  6.0   0.0
+  198  0.0  0.0  6.0   0.0
+  250  0.0  0.0  6.0   0.0
+  315  0.0  0.0  6.0   0.0
+  397  0.0  0.0  6.0   0.0
+  500  0.0  0.0  6.0   0.0
+  630  0.0  0.0  6.0   0.0
+  794  0.0  0.0  6.0   0.0
+ 1000  0.0  0.0  6.0   0.0
+ 1260  0.0  0.0  6.0   0.0
+ 1587  0.0  0.0  6.0   0.0
+ 2000  0.0  0.0  5.9   0.1
+ 2520  0.0  0.0  5.9   0.1
+ 3175  0.0  0.0  5.8   0.2
+ 4000  0.0  0.0  5.7   0.3
+ 5040  0.0  0.0  5.5   0.5
+ 6350  0.0  0.0  5.2   0.8
+ 8000  0.0  0.0  4.8   1.2
+10079  0.0  0.0  4.0   2.0
+12699  0.0  0.0  2.6   3.4
+16000  0.0  0.0  0.0   6.0
+
+Worst loss: 11.7 dB at 19958 Hz.
+For a worst loss of 0.0 dB, use: --delay dry=0 --delay 'a;b'=2
+END

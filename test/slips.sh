@@ -78,3 +78,16 @@ expect_no_warning a="(head -c 660 /dev/zero; cat) | $fill bs=882 | (head -c 256 
 # A loss that no last block could explain is still reported.
 expect_exit 3 "$PROGRAM" mix a="($(losing 100000 3072)) | python3 pad.py" < long
 expect_line err "^The delay of a didn't hold during the mix: it lost "
+
+expect_exit 3 "$PROGRAM" mix \
+  wet="(stdbuf -o0 head -c 100000; head -c 8000 > /dev/null; cat) | $fill bs=882" < short
+expect_warnings "The delay of wet didn't hold during the mix: it lost 3,978 samples or more."
+cmp out short
+
+# One branch repeats a sample, and the other is dead. Both are reported, and the exit code is 1.
+dd='dd bs=2 iflag=fullblock status=none'
+expect_exit 1 "$PROGRAM" mix --delay dead=0 wet="$dd count=36000; $dd count=1 > one; cat one one -" \
+  dead="stdbuf -o0 tr '\\001-\\377' '\\000'" < short
+expect_warnings "The delay of wet didn't hold during the mix: it gained 1 sample or more." \
+  'The output of dead was silent all through the mix.'
+cmp out short

@@ -56,3 +56,12 @@ open("expected", "wb").write(array("h", (2 * x for x in sound)).tobytes() * 1000
 END
 cat in | expect_exit 0 "$PROGRAM" mix --trim --window 100000 dry=cat late='head -c 140002 /dev/zero; cat'
 cmp out expected
+
+# The quicker branch's end is kept too.
+expect_trimmed '\10\0\20\0\4\0' '\20\0\42\0\14\0\1\0' \
+  late='head -c 6 /dev/zero; cat' soft='python3 fir.py 1 0.25'
+expect_warnings 'The mix is 1 sample longer than the recording: soft was still sounding.'
+
+cp "$(dirname "$0")/stick.py" .
+expect_trimmed '\0\0\12\0\24\0' '\0\0\16\0\30\0' --window 64 wet='python3 stick.py'
+expect_warnings 'The mix ends while wet is stuck at a faint, steady level.'
