@@ -3,6 +3,54 @@ import ./fake_filter { with_filters }
 import ./fake_stages
 import ./needs { Answer }
 
+test "a slip is more than the last blocks could explain" {
+  count = Count.uneven([-2, -7], block: 11, play: 0)
+  expect count.slip(each(-27..=18)) is none
+  expect count.slip(-28) == -21 and count.slip(19) == 21
+}
+
+test "a branch that keeps count is allowed one sample, for rounding" {
+  count = Count.held_back(4)
+  expect count.slip(each(3..=5)) is none
+  expect count.slip(2) == -2 and count.slip(6) == 2
+}
+
+test "blocks that the answers didn't show are allowed for, as far as the probes leave room" {
+  count = Count.uneven([2, 7], block: 1, play: 20)
+  expect count.slip(each(-13..=22)) is none
+  expect count.slip(-14) == -16 and count.slip(23) == 16
+  expect Count.unchecked.slip(1000) is none
+}
+
+// Takes the place of main. It measures a branch as `mix` would, and prints its count. A fake filter
+// always comes to rest, so it's also told whether to go by that.
+fn print_count() -> u8 {
+  [manner, command] = Env.args() else panic("it's given a manner and a command")
+  branch = Branch { name: "a", command: "{command}" }
+  setup = Setup { format: :s16, click: 16384, window: 100, timeout: 30s, settle: 100ms }
+  var measured = probes.measure_all([branch], setup, 2, [], []) catch _ { return 1 }
+  if manner == "restless" { measured[0].need = :never_at_rest }
+  count = measure(branch, measured[0], setup) catch _ { return 1 }
+  Console.print("{count}")
+  0
+}
+
+test "each kind of branch gets its kind of count" with scenarios {
+  (arguments, count) = each(
+    ("calm prepend=4", Count.exact(4)),
+    ("calm 'prepend=4 buffer=8'", Count.held_back(4)),
+    ("calm 'prepend=4 buffer=101'", Count.held_back(4)),
+    ("restless prepend=4", Count.held_back(4)),
+    ("calm block=2", Count.uneven([-1, 0], block: 2, play: 2)),
+    ("calm block=101", Count.unchecked),
+    ("restless block=2", Count.unchecked),
+    ("calm lose=5000", Count.unchecked),
+  )
+  with_filters(print_count, () => {
+    expect run_command(arguments) == CommandResult { stdout: "{count}\n" }
+  })
+}
+
 fn blocks_of(block: Int) -> Need {
   :found(Answer { needed: block, block, unprompted: 0, is_exact: true })
 }
@@ -25,18 +73,19 @@ fn judge_every_length() -> u8 {
   block = number.to_int() else panic("a block is a number")
   all: List<Branch> = [Branch { name: "a", command: "stages={text}" }]
   setup = Setup { format: :s16, click: 16384, window: 2400, timeout: 30s, settle: 100ms }
-  measured = confirm_all(all, probes.measure_all(all, setup, 2, [], []), setup) catch _ { return 1 }
+  measured = probes.measure_all(all, setup, 2, [], []) catch _ { return 1 }
+  count = measure(all[0], measured[0], setup) catch _ { return 1 }
   :found(answer) = measured[0].need else return 1
   stages = fake_stages.parse(text)
   slip = 3 * max(block, answer.block)
   for size in 2 * setup.window..2 * setup.window + fake_stages.period(stages) {
     surplus = fake_stages.surplus(stages, size)
-    if measured[0].slip(surplus) is not none {
+    if count.slip(surplus) is not none {
       Console.print("a mix of {size} samples is accused")
       return 3
     }
 
-    if [-slip, slip].any(gained => measured[0].slip(surplus + gained) is none) {
+    if [-slip, slip].any(gained => count.slip(surplus + gained) is none) {
       Console.print("a mix of {size} samples hides a slip")
       return 3
     }

@@ -221,11 +221,12 @@ fn mix(all: [Branch], options: Options) -> u8 {
     return complain(bad_input, "the input and the output are the same file")
   }
 
-  measured = counts.confirm_all(all, take_measurements(all, options), options.setup())
+  measured = take_measurements(all, options)
+  counted = counts.measure_all(all, measured, options.setup())
   planned = plans.make(measured)
   io.print_error(report.text(measured, planned, options.rate))
   plan = planned else return delay_varies
-  outcome = mixer.run(all, measured, plan, options.setup(), options.trim)
+  outcome = mixer.run(all, measured, counted, plan, options.setup(), options.trim)
   for line in report.warnings(outcome) { io.print_error(line) }
   if outcome.endings.any(((_, ending)) => ending.is_cut_off) { return branch_failed }
   if not outcome.silent.is_empty() or not outcome.is_finite { return branch_failed }

@@ -4,6 +4,7 @@ import system
 import tasks
 import ./aligner { Aligner, StoppedShort }
 import ./branches { Branch, BranchError, Setup }
+import ./counts { Count }
 import ./needs { Need }
 import ./pipes { Pipes }
 import ./plans { Plan }
@@ -48,6 +49,7 @@ type Mixer {
 pub fn run(
   all: [Branch],
   measured: [Measurement],
+  counts: [Count],
   plan: Plan,
   setup: Setup,
   is_trimmed: Bool,
@@ -106,9 +108,9 @@ pub fn run(
     every i, named in result.endings { Tail.ending.calls[i].result == named.1 }
   }
 
-  claim if succeeds { Measurement.slip.calls.size == measured.size }
+  claim if succeeds { Count.slip.calls.size == measured.size }
   claim if succeeds and result.slips.is_empty() {
-    every Measurement.slip returned gained { gained is none }
+    every Count.slip returned gained { gained is none }
   }
 
   // Nor is a branch that seems dead passed over.
@@ -152,7 +154,10 @@ pub fn run(
       and Tail.ending.calls.size == index
       and every i, named in endings { Tail.ending.calls[i].result == named.1 }
 
-    if branch.slip(mixer.pipes.surplus(index)) is some(gained) { slips.push((branch.name, gained)) }
+    if counts[index].slip(mixer.pipes.surplus(index)) is some(gained) {
+      slips.push((branch.name, gained))
+    }
+
     endings.push((branch.name, mixer.tails[index].ending(setup.format, branch.noise, setup.window)))
     if branch.seems_dead(mixer.tails[index]) { silent.push(branch.name) }
   }

@@ -11,7 +11,8 @@ pub data Measurement {
   name: Text,
   shifts: List<Int?>,  // how many samples later the click came out in each probe, if it was found
   need: Need,
-  count: Count = Count {},
+  surpluses: List<Int> = [],          // how many more samples came out than went in, in each probe
+  silent_surplus: Int = 0,            // the same, in a run of silence
   longest_run: Int = 0,               // the most input that any run was given
   noise: Level = 0,                   // the loudest that it gets when it's given only silence
   outlasts_window: Bool = false,      // whether a probe heard more than that after the window
@@ -29,62 +30,6 @@ pub fn Measurement.found_shifts(self) -> List<Int> { @shifts.filter_map(shift =>
 
 // Whether nothing has shown that the branch works, neither its probes nor its part of the mix.
 pub fn Measurement.seems_dead(self, tail: Tail) -> Bool { @is_delay_unknown() and tail.is_silent }
-
-pub data Count {
-  surpluses: List<Int> = [],  // how many more samples came out than went in, in each of some runs
-  is_kept: Bool = false,  // whether that was the same however long the input was
-  play: Int? = 0,  // if not, the most that last blocks can make two surpluses differ, if it's known
-}
-
-// `other` is the surplus of one more run, which ends at another place in any block.
-pub fn Count.new(take surpluses: List<Int>, other: Int) -> Count {
-  Count { is_kept: surpluses.all(surplus => surplus == other), surpluses }
-}
-
-// Compares a whole run's surplus with the probes'. Returns about how many samples the branch gained
-// or lost on the way, unless blocks that weren't full at the end could explain that. A branch
-// whose delay varies or is unknown has been reported already.
-pub fn Measurement.slip(self, surplus: Int) -> Int? {
-  // A steady branch that works a sample at a time, and fills no last block, is held to its count,
-  // whatever was stated for it.
-  claim if clicks.is_steady(@shifts) and @need is :found(answer) and answer.block == 1 {
-    every known in @count.surpluses {
-      if @count.surpluses.all(other => other == known) and (@count.is_kept or @count.play == 0) {
-        result == if surplus == known { none } else { some(surplus - known) }
-      }
-    }
-  }
-
-  // No branch is accused for a count that it was measured to have, or for two blocks that it drops.
-  claim if @count.surpluses.has(surplus) { result is none }
-  claim if not @count.is_kept and @need is :found(answer) {
-    every known in @count.surpluses {
-      if (surplus - known).abs() <= 2 * answer.block - 2 { result is none }
-    }
-  }
-
-  // Nor is it accused for a count that its last blocks could explain.
-  claim if not @count.is_kept and result is not none {
-    @count.play is some(play) and any known in @count.surpluses { (surplus - known).abs() > play }
-  }
-
-  if clicks.steady_shift(@shifts) is none { return none }
-  (least, most) = (try @count.surpluses.min(), try @count.surpluses.max())
-  beyond = surplus - surplus.clamp(least, most)
-  if beyond.abs() > (try @allowance(most - least)) { beyond } else { none }
-}
-
-// Two stages of a pipeline may each drop or fill a last block, and the probes' `spread` shows only
-// some of that play. A branch that keeps count only holds its output back, though a resampler that
-// seems to may still round its count the other way.
-fn Measurement.allowance(self, spread: Int) -> Int? {
-  match @need {
-    :found(answer) if @count.is_kept and answer.block == 1 => 0
-    _ if @count.is_kept => 1
-    :found(answer) => max(2 * (answer.block - 1), (try @count.play) - spread)
-    else => none
-  }
-}
 
 // How many samples of its input the branch leaves out, if it moves the sound earlier. The plan
 // has `shift` for it, and the probes have to say so too, unless none of them found its click.
@@ -171,14 +116,14 @@ fn measure(branch: Branch, setup: Setup, probe_count: Size, stated_delay: Int?) 
   }
 
   (noise, silence_size, silent_surplus) = listen_to_silence(branch, setup, need)
-  count = Count(surpluses, silent_surplus)
   longest_run = max(longest_probe, silence_size)
   outlasts_window = not tails.is_quiet(setup.format, late_level, noise)
   Measurement {
     name: branch.name,
     shifts,
     need,
-    count,
+    surpluses,
+    silent_surplus,
     longest_run,
     noise,
     outlasts_window,
