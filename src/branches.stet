@@ -40,10 +40,9 @@ pub StatedDelay is FromText {
 pub data Setup {
   format: Format,
   click: Sample,
-  window: Size,                  // the most samples that a branch's response to a click may take
-  timeout: Duration,             // for each probe
-  settle: Duration,              // the quiet spell that counts as waiting, when /proc can't tell
-  keeps_response: Bool = false,  // whether the first probe's output is wanted
+  window: Size,       // the most samples that a branch's response to a click may take
+  timeout: Duration,  // for each probe
+  settle: Duration,   // the quiet spell that counts as waiting, when /proc can't tell
 }
 
 pub type Problem =

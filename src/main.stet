@@ -107,7 +107,7 @@ fn take_measurements(
   options: Options,
   keeps_response: Bool = false,
 ) -> List<Measurement> {
-  claim before probes.measure_all(_, _, count, _, _) { count == options.probes }
+  claim before probes.measure_all(_, _, count, _, _, _) { count == options.probes }
 
   // The rig never picks a delay. A branch only has a stated one if --delay gave it.
   claim if succeeds {
@@ -124,8 +124,8 @@ fn take_measurements(
   }
 
   options.check(all)
-  setup = Setup { ..options.setup(), keeps_response }
-  probes.measure_all(all, setup, options.probes, options.delay, options.invert)
+  setup = options.setup()
+  probes.measure_all(all, setup, options.probes, options.delay, options.invert, keeps_response)
 }
 
 fn measure(all: [Branch], options: Options) -> u8 {
@@ -146,7 +146,7 @@ fn response(all: [Branch], options: Options) -> u8 {
   }
 
   // There's no advice and no exit code of 0 if a branch was found to answer each click differently.
-  claim before probes.measure_all(_, setup, _, _, _) { setup.keeps_response }
+  claim before probes.measure_all(_, _, _, _, _, keeps_response) { keeps_response }
   claim before advice.find(_, _, _, _) {
     every take_measurements returned found { are_trusted(found) }
   }
@@ -171,14 +171,14 @@ fn response(all: [Branch], options: Options) -> u8 {
   })
 
   pitches = responses.analyze(
-    measured.map(branch => branch.response[..]),
+    measured.map(branch => branch.response.output[..]),
     options.format,
     options.setup().click,
     rate,
   )
   names = all.map(branch => branch.name)
   io.write_stdout("\n" + report.response(names, pitches, settings, rate))
-  if measured.first_where(branch => branch.answers_differently) is some(fickle) {
+  if measured.first_where(branch => branch.response.answers_differently) is some(fickle) {
     io.write_stdout(
       "The figures can't be trusted, since {fickle.name} answers each click differently.\n"
     )
@@ -196,7 +196,7 @@ fn response(all: [Branch], options: Options) -> u8 {
 }
 
 spec fn are_trusted(measured: [Measurement]) -> Bool {
-  every branch in measured { not branch.answers_differently }
+  every branch in measured { not branch.response.answers_differently }
 }
 
 fn mix(all: [Branch], options: Options) -> u8 {
