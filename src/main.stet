@@ -10,6 +10,7 @@ import ./branches { Branch, BranchError, Setup, StatedDelay }
 import ./clicks
 import ./counts
 import ./mixer
+import ./outcomes { Outcome }
 import ./pipes
 import ./plans
 import ./probes { Measurement }
@@ -228,9 +229,8 @@ fn mix(all: [Branch], options: Options) -> u8 {
   plan = planned else return delay_varies
   outcome = mixer.run(all, measured, counted, plan, options.setup(), options.trim)
   for line in report.warnings(outcome) { io.print_error(line) }
-  if outcome.endings.any(((_, ending)) => ending.is_cut_off) { return branch_failed }
-  if not outcome.silent.is_empty() or not outcome.is_finite { return branch_failed }
-  if outcome.slips.is_empty() { 0 } else { delay_varies }
+  if outcome.verdicts.any(verdict => verdict.is_failure()) { return branch_failed }
+  if outcome.verdicts.any(verdict => verdict.slip is not none) { delay_varies } else { 0 }
 }
 
 // A device or a socket may be on both sides, since what's written to it isn't read back. A stream
@@ -241,11 +241,13 @@ fn is_output_the_input() -> Bool {
   input.kind is :file and input.is_same_file(output)
 }
 
-spec fn is_whole(outcome: mixer.Outcome) -> Bool {
-  outcome.slips.is_empty()
-    and outcome.silent.is_empty()
-    and outcome.is_finite
-    and every named in outcome.endings { named.1 is :quiet | :stuck | :flickering }
+spec fn is_whole(outcome: Outcome) -> Bool {
+  every verdict in outcome.verdicts {
+    verdict.slip is none
+      and not verdict.seems_dead
+      and verdict.is_finite
+      and verdict.ending is :quiet | :stuck | :flickering
+  }
 }
 
 fn run(action: Action) -> u8 {

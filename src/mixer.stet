@@ -6,27 +6,17 @@ import ./aligner { Aligner, StoppedShort }
 import ./branches { Branch, BranchError, Setup }
 import ./counts { Count }
 import ./needs { Need }
+import ./outcomes { Outcome, Overhang, Verdict }
 import ./pipes { Pipes }
 import ./plans { Plan }
 import ./probes { Measurement }
+import ./report
 import ./samples { Decoder, Format, Sample }
-import ./tails { Ending, Tail }
+import ./tails { Tail }
 
 const chunk_bytes = 65536
 
 pub type InputError = unreadable(Text) | half_sample
-
-pub data Outcome {
-  clipped: Int,
-  slips: List<(Text, Int)>,  // the branches that gained or lost samples, and how many they gained
-  endings: List<(Text, Ending)>,  // for every branch
-  silent: List<Text>,  // the branches whose delay is unknown, and that gave only zeros
-  is_finite: Bool,  // whether all that the branches gave was. Any that wasn't has been reported.
-  overhang: Overhang?,
-}
-
-// How far a trimmed mix goes on past the recording, and the first branch that was still sounding.
-pub data Overhang { samples: Int, name: Text }
 
 type Mixer {
   format: Format,
@@ -75,7 +65,7 @@ pub fn run(
   }
 
   // Nor does it pass unnoticed, wherever it comes.
-  claim if succeeds and result.is_finite {
+  claim if succeeds and result.verdicts.all(verdict => verdict.is_finite) {
     every Pipes.next returned output { is_all_finite(setup.format, output) }
   }
 
@@ -100,22 +90,22 @@ pub fn run(
 
   // No branch's end goes unchecked.
   claim if succeeds {
-    result.endings.size == measured.size and Tail.ending.calls.size == measured.size
+    result.verdicts.size == measured.size and Tail.ending.calls.size == measured.size
   }
 
   // Nor does its count, and what each check finds is passed on.
   claim if succeeds {
-    every i, named in result.endings { Tail.ending.calls[i].result == named.1 }
+    every i, verdict in result.verdicts { Tail.ending.calls[i].result == verdict.ending }
   }
 
   claim if succeeds { Count.slip.calls.size == measured.size }
-  claim if succeeds and result.slips.is_empty() {
+  claim if succeeds and result.verdicts.all(verdict => verdict.slip is none) {
     every Count.slip returned gained { gained is none }
   }
 
   // Nor is a branch that seems dead passed over.
   claim if succeeds { Measurement.seems_dead.calls.size == measured.size }
-  claim if succeeds and result.silent.is_empty() {
+  claim if succeeds and result.verdicts.all(verdict => not verdict.seems_dead) {
     every Measurement.seems_dead returned is_dead { not is_dead }
   }
 
@@ -147,28 +137,23 @@ pub fn run(
     fail BranchError { name: all[e.branch].name, problem: :stopped_short(e.missing) }
   }
 
-  var slips = List<(Text, Int)>(), endings = List<(Text, Ending)>(), silent = List<Text>()
+  var verdicts = List<Verdict>()
   for index, branch in measured {
-    // Without this, only a long search proves that each check's finding is passed on.
-    invariant endings.size == index
-      and Tail.ending.calls.size == index
-      and every i, named in endings { Tail.ending.calls[i].result == named.1 }
-
-    if counts[index].slip(mixer.pipes.surplus(index)) is some(gained) {
-      slips.push((branch.name, gained))
-    }
-
-    endings.push((branch.name, mixer.tails[index].ending(setup.format, branch.noise, setup.window)))
-    if branch.seems_dead(mixer.tails[index]) { silent.push(branch.name) }
+    verdicts.push(Verdict {
+      name: branch.name,
+      slip: counts[index].slip(mixer.pipes.surplus(index)),
+      ending: mixer.tails[index].ending(setup.format, branch.noise, setup.window),
+      seems_dead: branch.seems_dead(mixer.tails[index]),
+      is_finite: not mixer.not_finite.has(index),
+    })
   }
 
   // The steps have written all that was due, so the last parts come after the recording's end.
-  overhang = if is_trimmed { mixer.overhang(last_parts, measured, endings) } else { none }
+  overhang = if is_trimmed { mixer.overhang(last_parts, measured, verdicts) } else { none }
   if not is_trimmed or overhang is not none { mixer.write(last_parts) }
   if mixer.input.is_mid_sample() { fail InputError.half_sample }
 
-  is_finite = mixer.not_finite.is_empty()
-  Outcome { clipped: mixer.clipped, slips, endings, silent, is_finite, overhang }
+  Outcome { verdicts, clipped: mixer.clipped, overhang }
 }
 
 // Returns none if the mix can do without these last parts, since that cuts off no branch's end. An
@@ -177,7 +162,7 @@ fn Mixer.overhang(
   self,
   parts: [List<Sample>],
   measured: [Measurement],
-  endings: [(Text, Ending)],
+  verdicts: [Verdict],
 ) -> Overhang? {
   require parts.size == measured.size
 
@@ -185,7 +170,7 @@ fn Mixer.overhang(
   // stuck, the recording is empty, or there's nothing to hear in the sum.
   claim if @format is :s16 and result is none and @input_size != 0 {
     tails.is_within(@format.add(parts, @is_inverted).sound, 0) or every i, branch in measured {
-      endings[i].1 is :stuck or tails.is_within(parts[i], 2 * branch.noise)
+      verdicts[i].ending is :stuck or tails.is_within(parts[i], 2 * branch.noise)
     }
   }
 
@@ -199,7 +184,12 @@ fn Mixer.overhang(
   sum = @format.add(parts, @is_inverted).sound
   if tails.is_quiet(@format, @format.loudest(sum), noise: 0) { return none }
   for index, branch in measured {
-    if not @tails[index].is_background(@format, parts[index], branch.noise, endings[index].1) {
+    if not @tails[index].is_background(
+      @format,
+      parts[index],
+      branch.noise,
+      verdicts[index].ending,
+    ) {
       return Overhang { samples: sum.size, name: branch.name }
     }
   }
@@ -250,7 +240,7 @@ fn Mixer.receive(edit self, branch: Int, take sound: List<Sample>) {
 
   if not sound.all(sample => @format.is_finite(sample)) and not @not_finite.has(branch) {
     @not_finite.push(branch)
-    io.print_error("The output of {@names[branch]} wasn't finite during the mix.")
+    io.print_error(report.not_finite_warning(@names[branch]))
   }
 
   @aligner.add(branch, @tails[branch].receive(@format, sound))

@@ -3,8 +3,8 @@ import shlex
 import unicode
 import ./advice { Advice }
 import ./clicks
-import ./mixer { Outcome }
 import ./needs { Need }
+import ./outcomes { Outcome }
 import ./plans { Plan }
 import ./probes { Measurement }
 import ./responses { Pitch, Setting }
@@ -93,24 +93,36 @@ fn option_for(option: Str, name: Str) -> Text {
   "{option}{if name.starts_with("-") { "=" } else { " " }}{word}"
 }
 
-pub fn warnings(outcome: Outcome) -> List<Text> {
-  var lines = outcome.slips.map(((name, gained)) => {
-    change = "{if gained > 0 { "gained" } else { "lost" }} {length(gained.abs(), none)}"
-    "The delay of {name} didn't hold during the mix: it {change} or more."
-  })
+// This is printed during the mix, and so isn't one of the `warnings` at its end.
+pub fn not_finite_warning(name: Str) -> Text {
+  "The output of {name} wasn't finite during the mix."
+}
 
+pub fn warnings(outcome: Outcome) -> List<Text> {
+  verdicts = outcome.verdicts
+  var lines = verdicts.filter_map(verdict => slip_warning(verdict.name, try verdict.slip))
   if outcome.overhang is some(overhang) {
     extra = length(overhang.samples, none)
     lines.push("The mix is {extra} longer than the recording: {overhang.name} was still sounding.")
   }
 
-  lines += outcome.endings.filter_map(((name, ending)) => ending_warning(name, ending))
-  lines += outcome.silent.map(name => "The output of {name} was silent all through the mix.")
+  lines += verdicts.filter_map(verdict => ending_warning(verdict.name, verdict.ending))
+  for verdict in verdicts {
+    if verdict.seems_dead {
+      lines.push("The output of {verdict.name} was silent all through the mix.")
+    }
+  }
+
   if outcome.clipped > 0 {
     lines.push("The mix is clipped at {length(outcome.clipped, none)}.")
   }
 
   lines
+}
+
+fn slip_warning(name: Str, gained: Int) -> Text {
+  change = "{if gained > 0 { "gained" } else { "lost" }} {length(gained.abs(), none)}"
+  "The delay of {name} didn't hold during the mix: it {change} or more."
 }
 
 fn ending_warning(name: Str, ending: Ending) -> Text? {
