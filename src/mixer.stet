@@ -11,7 +11,7 @@ import ./pipes { Pipes }
 import ./plans { Plan }
 import ./probes { Measurement }
 import ./report
-import ./samples { Decoder, Format, Sample }
+import ./samples { Decoder, Format, Sample, Sum }
 import ./tails { Tail }
 
 const chunk_bytes = 65536
@@ -19,23 +19,26 @@ const chunk_bytes = 65536
 pub type InputError = unreadable(Text) | half_sample
 
 type Mixer {
-  format: Format,
-  names: List<Text>,
+  setup: Setup,
   flush_size: Int,
-  reaches: List<Int>,  // how far past the input's end each branch's output goes into the mix
-  is_inverted: List<Bool>,
+  channels: List<Channel>,
   pipes: Pipes,
-  tails: List<Tail>,
   aligner: Aligner,
   input: Decoder,
   input_size: Int = 0,
   has_input_ended: Bool = false,
   clipped: Int = 0,
-  not_finite: List<Int> = [],  // the branches that have given NaN or infinity
 }
 
-// There's no timeout, since live input may pause, and a branch may think for as long as its input
-// calls for.
+// One branch's part in the mix.
+type Channel {
+  measured: Measurement,
+  count: Count,
+  reach: Int,  // how far past the input's end its output goes into the mix
+  tail: Tail,
+  is_finite: Bool = true,  // whether all that it has given is
+}
+
 pub fn run(
   all: [Branch],
   measured: [Measurement],
@@ -54,8 +57,8 @@ pub fn run(
   // The rig never ends a branch's part before the input's last sample is due out of it, or before
   // the window is over. The window ends earlier for a branch that moves the sound earlier.
   claim before Mixer.end_input(ending) {
-    ending.reaches.size == plan.shifts.size and every i, shift in plan.shifts {
-      ending.reaches[i] >= shift and ending.reaches[i] >= setup.window + min(shift, 0)
+    ending.channels.size == plan.shifts.size and every i, shift in plan.shifts {
+      ending.channels[i].reach >= max(shift, setup.window + min(shift, 0))
     }
   }
 
@@ -70,15 +73,15 @@ pub fn run(
   }
 
   // Just the inverted branches are subtracted.
-  claim before Mixer.write(writing, _) {
-    writing.is_inverted == measured.map(branch => branch.is_inverted)
+  claim before Format.add(_, _, is_inverted) {
+    is_inverted == measured.map(branch => branch.is_inverted)
   }
 
   // The mix is trimmed only if that was asked for, and only then are its last parts ever left out.
   claim before Aligner.new(_, trims) { trims == is_trimmed }
   claim if succeeds {
     after Aligner.finish(_, _) returned parts {
-      Mixer.write(_, parts) called or (is_trimmed and Mixer.overhang(_, parts, _, _) returned none)
+      Mixer.write(_, parts) called or (is_trimmed and Mixer.overhang(_, parts, _) returned none)
     }
   }
 
@@ -109,88 +112,127 @@ pub fn run(
     every Measurement.seems_dead returned is_dead { not is_dead }
   }
 
-  span = max(setup.window, plan.overall)
-  flush_sizes = measured.map(branch => branch.need.silence_to_flush(span))
-  flush_size = flush_sizes.max() else panic("there's a branch")
-  var mixer = Mixer {
-    format: setup.format,
-    names: all.map(branch => branch.name),
-    flush_size,
-    reaches: List.filled_by(measured.size, i => flush_size - measured[i].advance(plan.shifts[i])),
-    is_inverted: measured.map(branch => branch.is_inverted),
-    pipes: Pipes.start(all, setup, :shown, forever),
-    tails: all.map(_ => Tail()),
-    aligner: Aligner(plan, is_trimmed),
-    input: Decoder(setup.format),
-  }
+  var mixer = Mixer.start(all, measured, counts, plan, setup, is_trimmed)
+  mixer.stream()
 
-  while not mixer.pipes.is_finished() {
-    invariant mixer.format == setup.format
-    invariant if mixer.not_finite.is_empty() {
-      every Pipes.next returned output { is_all_finite(setup.format, output) }
-    }
-
-    mixer.step()
-  }
-
-  last_parts = mixer.aligner.finish(mixer.due()) catch StoppedShort(e) {
-    fail BranchError { name: all[e.branch].name, problem: :stopped_short(e.missing) }
-  }
-
-  var verdicts = List<Verdict>()
-  for index, branch in measured {
-    verdicts.push(Verdict {
-      name: branch.name,
-      slip: counts[index].slip(mixer.pipes.surplus(index)),
-      ending: mixer.tails[index].ending(setup.format, branch.noise, setup.window),
-      seems_dead: branch.seems_dead(mixer.tails[index]),
-      is_finite: not mixer.not_finite.has(index),
-    })
-  }
-
-  // The steps have written all that was due, so the last parts come after the recording's end.
-  overhang = if is_trimmed { mixer.overhang(last_parts, measured, verdicts) } else { none }
+  // Streaming has written all that was due, so the last parts come after the recording's end.
+  last_parts = mixer.last_parts()
+  verdicts = mixer.judge()
+  overhang = if is_trimmed { mixer.overhang(last_parts, verdicts) } else { none }
   if not is_trimmed or overhang is not none { mixer.write(last_parts) }
   if mixer.input.is_mid_sample() { fail InputError.half_sample }
 
   Outcome { verdicts, clipped: mixer.clipped, overhang }
 }
 
+// There's no timeout, since live input may pause, and a branch may think for as long as its input
+// calls for.
+fn Mixer.start(
+  all: [Branch],
+  measured: [Measurement],
+  counts: [Count],
+  plan: Plan,
+  setup: Setup,
+  is_trimmed: Bool,
+) -> Mixer {
+  span = max(setup.window, plan.overall)
+  flush_sizes = measured.map(branch => branch.need.silence_to_flush(span))
+  flush_size = flush_sizes.max() else panic("there's a branch")
+  channels = List.filled_by(measured.size, i => Channel {
+    measured: measured[i],
+    count: counts[i],
+    reach: flush_size - measured[i].advance(plan.shifts[i]),
+    tail: Tail(),
+  })
+
+  Mixer {
+    setup,
+    flush_size,
+    channels,
+    pipes: Pipes.start(all, setup, :shown, forever),
+    aligner: Aligner(plan, is_trimmed),
+    input: Decoder(setup.format),
+  }
+}
+
+// Goes on until every branch has ended.
+fn Mixer.stream(edit self) {
+  claim if succeeds and @is_finite() {
+    every Pipes.next returned output { is_all_finite(@setup.format, output) }
+  }
+
+  claim if succeeds { Pipes.next never failed and io.write_stdout never failed }
+
+  while not @pipes.is_finished() {
+    invariant if @is_finite() {
+      every Pipes.next returned output { is_all_finite(@setup.format, output) }
+    }
+
+    @step()
+  }
+}
+
+// What's left of each branch's output, once they've all ended.
+fn Mixer.last_parts(self) -> List<List<Sample>> {
+  @aligner.finish(@due()) catch StoppedShort(e) {
+    name = @channels[e.branch].measured.name
+    fail BranchError { name, problem: :stopped_short(e.missing) }
+  }
+}
+
+fn Mixer.judge(self) -> List<Verdict> {
+  claim result.all(verdict => verdict.is_finite) == @is_finite()
+
+  var verdicts = List<Verdict>()
+  for index, channel in @channels {
+    invariant verdicts.size == index and Tail.ending.calls.size == index
+    invariant every i, verdict in verdicts {
+      Tail.ending.calls[i].result == verdict.ending and verdict.is_finite == @channels[i].is_finite
+    }
+
+    verdicts.push(channel.verdict(@pipes.surplus(index), @setup))
+  }
+
+  verdicts
+}
+
+fn Channel.verdict(self, surplus: Int, setup: Setup) -> Verdict {
+  Verdict {
+    name: @measured.name,
+    slip: @count.slip(surplus),
+    ending: @tail.ending(setup.format, @measured.noise, setup.window),
+    seems_dead: @measured.seems_dead(@tail),
+    is_finite: @is_finite,
+  }
+}
+
 // Returns none if the mix can do without these last parts, since that cuts off no branch's end. An
 // empty recording has no end to keep, and bands that add up to a plain delay ring only to cancel.
-fn Mixer.overhang(
-  self,
-  parts: [List<Sample>],
-  measured: [Measurement],
-  verdicts: [Verdict],
-) -> Overhang? {
-  require parts.size == measured.size
+fn Mixer.overhang(self, parts: [List<Sample>], verdicts: [Verdict]) -> Overhang? {
+  require parts.size == @channels.size
 
   // No s16 branch's end is left out if it's over twice the branch's noise, unless the branch is
   // stuck, the recording is empty, or there's nothing to hear in the sum.
-  claim if @format is :s16 and result is none and @input_size != 0 {
-    tails.is_within(@format.add(parts, @is_inverted).sound, 0) or every i, branch in measured {
-      verdicts[i].ending is :stuck or tails.is_within(parts[i], 2 * branch.noise)
+  claim if @setup.format is :s16 and result is none and @input_size != 0 {
+    tails.is_within(@sum(parts).sound, 0) or every i, channel in @channels {
+      verdicts[i].ending is :stuck or tails.is_within(parts[i], 2 * channel.measured.noise)
     }
   }
 
   // Nor is the mix made longer for an empty recording, or for noise alone.
   claim if result is some(overhang) { @input_size != 0 and overhang.samples == parts[0].size }
-  claim if @format is :s16 and result is not none {
-    any i, branch in measured { not tails.is_within(parts[i], 2 * branch.noise) }
+  claim if @setup.format is :s16 and result is not none {
+    any i, channel in @channels { not tails.is_within(parts[i], 2 * channel.measured.noise) }
   }
 
   if @input_size == 0 { return none }
-  sum = @format.add(parts, @is_inverted).sound
-  if tails.is_quiet(@format, @format.loudest(sum), noise: 0) { return none }
-  for index, branch in measured {
-    if not @tails[index].is_background(
-      @format,
-      parts[index],
-      branch.noise,
-      verdicts[index].ending,
-    ) {
-      return Overhang { samples: sum.size, name: branch.name }
+  format = @setup.format
+  sum = @sum(parts).sound
+  if tails.is_quiet(format, format.loudest(sum), noise: 0) { return none }
+  for index, channel in @channels {
+    noise = channel.measured.noise
+    if not channel.tail.is_background(format, parts[index], noise, verdicts[index].ending) {
+      return Overhang { samples: sum.size, name: channel.measured.name }
     }
   }
 
@@ -215,9 +257,9 @@ spec fn is_all_finite(format: Format, output: (Int, List<Sample>)?) -> Bool {
 }
 
 fn Mixer.step(edit self) {
-  claim if succeeds and @not_finite.is_empty() {
-    (old @not_finite).is_empty()
-      and every Pipes.next returned output { is_all_finite(@format, output) }
+  claim if succeeds and @is_finite() {
+    (old self).is_finite()
+      and every Pipes.next returned output { is_all_finite(@setup.format, output) }
   }
 
   if @wants_input() {
@@ -235,15 +277,21 @@ fn Mixer.step(edit self) {
 // A branch that isn't finite is named at once, since a live mix may never end, and a failure may
 // end any mix early.
 fn Mixer.receive(edit self, branch: Int, take sound: List<Sample>) {
-  claim @not_finite.is_empty()
-    == ((old @not_finite).is_empty() and every sample in old sound { @format.is_finite(sample) })
+  claim @is_finite()
+    == ((old self).is_finite() and every sample in old sound { @setup.format.is_finite(sample) })
 
-  if not sound.all(sample => @format.is_finite(sample)) and not @not_finite.has(branch) {
-    @not_finite.push(branch)
-    io.print_error(report.not_finite_warning(@names[branch]))
+  format = @setup.format
+  edit channel = @channels[branch]
+  if channel.is_finite and not sound.all(sample => format.is_finite(sample)) {
+    channel.is_finite = false
+    io.print_error(report.not_finite_warning(channel.measured.name))
   }
 
-  @aligner.add(branch, @tails[branch].receive(@format, sound))
+  @aligner.add(branch, channel.tail.receive(format, sound))
+}
+
+spec fn Mixer.is_finite(self) -> Bool {
+  every channel in @channels { channel.is_finite }
 }
 
 // Input is read only when the mix can't go on without it. So a slow branch or a slow reader holds
@@ -281,18 +329,22 @@ fn Mixer.end_input(edit self) {
 
   claim before Pipes.close(_) { Pipes.send called }
   claim before Tail.end_mix_at(_, limit) {
-    limit == old @input_size + (old @reaches)[Tail.end_mix_at.calls.size]
+    limit == old @input_size + (old @channels)[Tail.end_mix_at.calls.size].reach
   }
 
-  for index, reach in @reaches { @tails[index].end_mix_at(@input_size + reach) }
+  for edit channel in @channels { channel.tail.end_mix_at(@input_size + channel.reach) }
 
   @pipes.send(List.filled(2 * @flush_size, i32(0)))
   @pipes.close()
   @has_input_ended = true
 }
 
+fn Mixer.sum(self, parts: [List<Sample>]) -> Sum {
+  @setup.format.add(parts, @channels.map(channel => channel.measured.is_inverted))
+}
+
 fn Mixer.write(edit self, parts: [List<Sample>]) {
-  sum = @format.add(parts, @is_inverted)
+  sum = @sum(parts)
   @clipped += sum.clipped
-  if not sum.sound.is_empty() { io.write_stdout(@format.encode(sum.sound)) }
+  if not sum.sound.is_empty() { io.write_stdout(@setup.format.encode(sum.sound)) }
 }
