@@ -12,6 +12,7 @@ const good_enough: Decibels = 0.5
 const max_rounds = 8
 const max_shakes = 500
 const max_work = 60_000_000
+const watched_per_octave = 24  // at first, and only with over two branches
 
 // A setting for each branch, and the worst loss that they give.
 pub data Advice { settings: List<Setting>, loss: Decibels }
@@ -87,7 +88,7 @@ fn is_allowed(settings: [Setting], current: [Setting], rate: Int, window: Size) 
 
 // With two branches there are few enough moves to watch every pitch, and so to find the best.
 fn Search.new(take pitches: List<Pitch>, take spans: List<Span>, rate: Int) -> Search {
-  scale = Set.of(responses.scale(rate))
+  scale = Set.of(responses.scale(rate, watched_per_octave))
   watched = pitches.filter(pitch => spans.size == 2 or scale.has(pitch.hz))
   Search { rate, pitches, watched, spans }
 }

@@ -20,8 +20,8 @@ import ./samples { ClickLevel, Format }
 
 // Exit codes.
 const branch_failed: u8 = 1
-const bad_input: u8 = 2  // as for a wrong command line
-const delay_varies: u8 = 3
+const bad_input: u8 = 2        // as for a wrong command line
+const branch_unsteady: u8 = 3  // in its delay, its count of samples or its answer to a click
 const output_lost: u8 = 4
 const output_closed: u8 = 141  // as if by SIGPIPE
 
@@ -133,7 +133,7 @@ fn measure(all: [Branch], options: Options) -> u8 {
   measured = take_measurements(all, options)
   plan = plans.make(measured)
   io.write_stdout(report.text(measured, plan, options.rate) + "\n")
-  if plan is none { delay_varies } else { 0 }
+  if plan is none { branch_unsteady } else { 0 }
 }
 
 fn response(all: [Branch], options: Options) -> u8 {
@@ -161,8 +161,8 @@ fn response(all: [Branch], options: Options) -> u8 {
   planned = plans.make(measured)
   io.write_stdout(report.text(measured, planned, rate) + "\n")
   if measured.first_where(branch => clicks.steady_shift(branch.shifts) is none) is some(unsteady) {
-    io.write_stdout("There's no response, since {unsteady.name} has no steady delay.\n")
-    return delay_varies
+    io.write_stdout(report.no_response_line(unsteady.name) + "\n")
+    return branch_unsteady
   }
 
   plan = planned else panic("every delay is steady")
@@ -180,10 +180,8 @@ fn response(all: [Branch], options: Options) -> u8 {
   names = all.map(branch => branch.name)
   io.write_stdout("\n" + report.response(names, pitches, settings, rate))
   if measured.first_where(branch => branch.response.answers_differently) is some(fickle) {
-    io.write_stdout(
-      "The figures can't be trusted, since {fickle.name} answers each click differently.\n"
-    )
-    return delay_varies
+    io.write_stdout(report.distrust_line(fickle.name) + "\n")
+    return branch_unsteady
   }
 
   // Advice lists every delay. One that's longer than the window can't be stated, and a shorter one
@@ -226,11 +224,11 @@ fn mix(all: [Branch], options: Options) -> u8 {
   counted = counts.measure_all(all, measured, options.setup())
   planned = plans.make(measured)
   io.print_error(report.text(measured, planned, options.rate))
-  plan = planned else return delay_varies
+  plan = planned else return branch_unsteady
   outcome = mixer.run(all, measured, counted, plan, options.setup(), options.trim)
   for line in report.warnings(outcome) { io.print_error(line) }
   if outcome.verdicts.any(verdict => verdict.is_failure()) { return branch_failed }
-  if outcome.verdicts.any(verdict => verdict.slip is not none) { delay_varies } else { 0 }
+  if outcome.verdicts.any(verdict => verdict.slip is not none) { branch_unsteady } else { 0 }
 }
 
 // A device or a socket may be on both sides, since what's written to it isn't read back. A stream

@@ -10,7 +10,7 @@ import ./probes { Measurement }
 import ./responses { Pitch, Setting }
 import ./tails { Ending }
 
-const pitches_per_row = 8
+const rows_per_octave = 3
 
 // A name needs quotes only if it has one of these. `shlex.quote` would add them for an accent too.
 const shell_marks = ascii_set("!\"#$&'()*;<>?[\\]^`\{|}~")
@@ -65,8 +65,8 @@ pub fn text(all: [Measurement], plan: Plan?, rate: Int?) -> Text {
 // Each line ends with a line break.
 pub fn response(names: [Text], pitches: [Pitch], settings: [Setting], rate: Int) -> Text {
   var rows: List<List<Text>> = [["Hz"] + names + ["sum", "loss"]]
-  for step in responses.scale(rate).chunks(pitches_per_row) {
-    pitch = pitches[step[0] - responses.lowest_hz]
+  for hz in responses.scale(rate, rows_per_octave) {
+    pitch = pitches[hz - responses.lowest_hz]
     gains = pitch.branch_gains().map(gain => "{gain}")
     loss = if pitch.counts() { "{pitch.loss(settings)}" } else { "-" }
     rows.push(["{pitch.hz}"] + gains + ["{pitch.sum(settings)}", loss])
@@ -75,6 +75,14 @@ pub fn response(names: [Text], pitches: [Pitch], settings: [Setting], rate: Int)
   lines = unicode.format_table(rows, List.filled(rows[0].size, unicode.Align.right))
   worst = responses.worst(pitches, settings) else return lines
   "{lines}\nWorst loss: {worst.loss} dB at {worst.hz} Hz.\n"
+}
+
+pub fn no_response_line(name: Str) -> Text {
+  "There's no response, since {name} has no steady delay."
+}
+
+pub fn distrust_line(name: Str) -> Text {
+  "The figures can't be trusted, since {name} answers each click differently."
 }
 
 pub fn advice_line(names: [Text], advised: Advice) -> Text {

@@ -6,7 +6,6 @@ import ./samples { Format, Sample }
 
 pub const lowest_hz = 125
 const highest_hz = 20_000
-const pitches_per_octave = 24.0
 
 // A pitch doesn't count if the branches come to less than this many dB, even in phase.
 const quietest_counted = -30.0
@@ -30,11 +29,11 @@ pub fn Pitch.new(hz: Int, rate: Int, take gains: List<Phasor>) -> Pitch {
 
 fn top_hz(rate: Int) -> Int { min(highest_hz, (rate - 1) / 2) }
 
-// A few of the pitches, evenly spaced to the ear.
-pub fn scale(rate: Int) -> List<Int> {
+// Some of the pitches, evenly spaced to the ear, with this many in each octave.
+pub fn scale(rate: Int, per_octave: Int) -> List<Int> {
   var all = List<Int>()
   loop {
-    exact = F64(lowest_hz) * (F64(all.size) / pitches_per_octave).exp2()
+    exact = F64(lowest_hz) * (F64(all.size) / F64(per_octave)).exp2()
     hz = exact.round().to_int() else panic("the pitches stop at {highest_hz} Hz")
     if hz > top_hz(rate) { return all }
     all.push(hz)

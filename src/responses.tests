@@ -9,10 +9,10 @@ fn pitches_of(answers: [List<Sample>], rate: Int = 1000) -> List<Pitch> {
 const plain = Setting { delay: 0 }
 
 test "the scale is below half the rate, and at most 20,000 Hz" {
-  expect scale(250) == [] and scale(each(251, 258)) == [125]
-  expect scale(259) == [125, 129]
-  expect scale(16000).last() == 7772 and scale(16001).last() == 8000
-  all = scale(each(44100, Int.max_value()))
+  expect scale(250, 24) == [] and scale(each(251, 258), 24) == [125]
+  expect scale(259, 24) == [125, 129]
+  expect scale(16000, 24).last() == 7772 and scale(16001, 24).last() == 8000
+  all = scale(each(44100, Int.max_value()), 24)
   expect all.size == 176 and all.last() == 19585
 }
 
