@@ -1,6 +1,12 @@
 // These tests run the real main on a simulated machine. The scripts in test/ use real processes.
 import math { tau }
 import server/scenarios { CommandResult, becomes_true, run_command, start_command }
+import ./end_to_end/drawn {
+  Delay, FewProbes, Linear, delay_branches, linear_branches, linear_options, linear_window,
+}
+import ./end_to_end/runs {
+  Mixed, b_is_cut_off, run_measure, run_mix, run_response, start_live_mix, start_mix,
+}
 import ./fake_filter { from_bytes, to_bytes, with_filters }
 
 fn failure(message: Str) -> CommandResult {
@@ -155,42 +161,17 @@ test "a wrong command line is refused" with scenarios {
   })
 }
 
-data Mixed { exit_code: Int = 0, sound: List<Int>, complaint: Text = "" }
-
-// Mixes with few and short probes. The complaint is the line after the report, if there is one.
-fn run_mix(arguments: Str, input: [u8], window: Int = 600, probes: Int = 2) -> Mixed {
-  command = "mix --probes {probes} --window {window} {arguments}"
-  process = start_command(command, piped_input: input)
-
-  // A simulation may stall a branch for two hours, and the mix waits for it.
-  exit_code = process.wait_for_exit(24h) else panic("the mix hung")
-  stderr = process.stderr()
-  last_line = stderr.lines().last() else ""
-  complaint = if last_line.starts_with("With the wait") { "" } else { last_line }
-  Mixed { exit_code, sound: from_bytes(process.stdout_bytes()), complaint }
-}
-
-// The fake filter's ways to delay a sound.
-type DelayKind = delay | prepend | prefill
-
-data Delay { samples: u8, block: u8, kind: DelayKind }
-
 test "branches that only delay add up to the delayed input, to its last sample" (
   first: Delay,
   others: (Delay?, Delay?),
   input: List<i8>,
 ) with scenarios {
   delays = [some(first), others.0, others.1].filter_map(delay => delay)
-  var arguments = "", slowest = 0
-  for index, delay in delays {
-    arguments.add(" b{index}='{delay.kind.name}={delay.samples} block={Int(delay.block) + 1}'")
-    slowest = max(slowest, Int(delay.samples))
-  }
-
+  slowest = delays.map(delay => Int(delay.samples)).max() else panic("there's a first")
   sound = input.map(sample => Int(sample))
   expected = List.filled(slowest, 0) + sound.map(sample => sample * delays.size)
   with_filters(main, () => {
-    expect run_mix(arguments, to_bytes(sound)) == Mixed { sound: expected }
+    expect run_mix(delay_branches(delays), to_bytes(sound)) == Mixed { sound: expected }
   })
 }
 
@@ -270,8 +251,6 @@ test "an echo in the window's last sample is kept, wherever in a block it falls"
     }
   })
 }
-
-const b_is_cut_off = "The end of b is cut off: it was still sounding after --window."
 
 test "a branch that rings for longer than the window fails the mix" with scenarios {
   with_filters(main, () => {
@@ -615,8 +594,7 @@ test "silence only counts against a branch that some probe didn't hear" with sce
 
 test "a silent branch and another's slip are both reported, with exit code 1" with scenarios {
   with_filters(main, () => {
-    command = "mix --probes 2 --window 600 --delay b=0 a=lose=20000 b=gain=0"
-    process = start_command(command, piped_input: to_bytes(List.filled(20001, 1)))
+    process = start_mix("--delay b=0 a=lose=20000 b=gain=0", to_bytes(List.filled(20001, 1)))
     expect process.wait_for_exit(1h) == 1
     expect process.stderr().ends_with("it lost 1 sample or more.\n{b_is_silent}\n")
   })
@@ -688,7 +666,6 @@ test "a loss after the last click is reported, though the probes ran on past it"
 type SlipKind = lose | stutter
 type HoldKind = delay | prepend | skip | block | buffer
 type SlipCount = Int where 1 <= it <= 1000
-type FewProbes = Int where 2 <= it <= 3
 
 data Slip { kind: SlipKind, count: SlipCount, after_click: u16, hold: HoldKind, held: u8 }
 
@@ -782,7 +759,7 @@ test "whatever happens to a branch, a mix that succeeds is whole" with scenarios
 
 test "live input comes out as soon as every branch has answered" with scenarios {
   with_filters(main, () => {
-    process = start_command("mix --window 600 a='delay=1 block=4' b=gain=10")
+    process = start_live_mix("a='delay=1 block=4' b=gain=10")
     process.type_bytes(to_bytes([1, 2, 3, 4, 5]))
     expect becomes_true(1m, () => from_bytes(process.stdout_bytes()) == [0, 11, 22, 33])
     expect process.wait_for_exit(1h) is none
@@ -794,7 +771,7 @@ test "live input comes out as soon as every branch has answered" with scenarios 
 
 test "live input is still read while every branch is ahead of the mix" with scenarios {
   with_filters(main, () => {
-    process = start_command("mix --window 600 --delay a=0 a=prepend=2")
+    process = start_live_mix("--delay a=0 a=prepend=2")
     expect process.wait_for_exit(1h) is none
     process.type_bytes(to_bytes([1, 2, 3]))
     expect becomes_true(1m, () => from_bytes(process.stdout_bytes()) == [0, 0, 1])
@@ -879,14 +856,9 @@ test "with --trim, branches that only delay give each sample where the recording
   input: List<i8>,
 ) with scenarios {
   delays = [some(first), others.0, others.1].filter_map(delay => delay)
-  var arguments = "--trim"
-  for index, delay in delays {
-    arguments.add(" b{index}='{delay.kind.name}={delay.samples} block={Int(delay.block) + 1}'")
-  }
-
   sound = input.map(sample => Int(sample))
   with_filters(main, () => {
-    expect run_mix(arguments, to_bytes(sound))
+    expect run_mix("--trim {delay_branches(delays)}", to_bytes(sound))
       == Mixed { sound: sound.map(sample => sample * delays.size) }
   })
 }
@@ -999,7 +971,7 @@ test "a trimmed mix is written before half a sample is reported" with scenarios 
 
 test "--trim holds live input back no longer" with scenarios {
   with_filters(main, () => {
-    process = start_command("mix --trim --window 600 a='delay=1 block=4' b=gain=10")
+    process = start_live_mix("--trim a='delay=1 block=4' b=gain=10")
     process.type_bytes(to_bytes([1, 2, 3, 4, 5]))
     expect becomes_true(1m, () => from_bytes(process.stdout_bytes()) == [11, 22, 33])
     process.close_input()
@@ -1010,7 +982,7 @@ test "--trim holds live input back no longer" with scenarios {
 
 test "the silence for a negative delay keeps pace with live input" with scenarios {
   with_filters(main, () => {
-    process = start_command("mix --trim --window 600 a=skip=3")
+    process = start_live_mix("--trim a=skip=3")
     expect process.wait_for_exit(1h) is none and process.stdout_bytes().is_empty()
     process.type_bytes(to_bytes([1, 2]))
     expect becomes_true(1m, () => from_bytes(process.stdout_bytes()) == [0, 0])
@@ -1032,9 +1004,8 @@ test "--trim changes no report, and hides no failure" with scenarios {
       ("b=lose=20000", 3),
     )
     input = to_bytes(List.filled(20001, 1))
-    arguments = "--probes 2 --window 600 a=delay=5 {branch}"
-    plain = start_command("mix {arguments}", piped_input: input)
-    trimmed = start_command("mix --trim {arguments}", piped_input: input)
+    plain = start_mix("a=delay=5 {branch}", input)
+    trimmed = start_mix("--trim a=delay=5 {branch}", input)
     expect plain.wait_for_exit(1h) == exit_code and trimmed.wait_for_exit(1h) == exit_code
     expect trimmed.stderr() == plain.stderr()
   })
@@ -1051,7 +1022,7 @@ test "--trim changes nothing for measure and response, and takes no value" with 
 
 // A fake filter takes each f32 sample as two of its own, so an even delay is still a plain one.
 fn start_float_mix(arguments: Str, input: [u8]) -> scenarios.HostProcess {
-  start_command("mix --format f32 --probes 2 --window 600 {arguments}", piped_input: input)
+  start_mix("--format f32 {arguments}", input)
 }
 
 table Float      | bits: u32  | is_finite: Bool {
@@ -1126,7 +1097,7 @@ test "infinity hides no other fault, and none hides it" with scenarios {
 
 test "a live mix says that a branch isn't finite without waiting for the end" with scenarios {
   with_filters(main, () => {
-    process = start_command("mix --format f32 --window 600 a=gain=1")
+    process = start_live_mix("--format f32 a=gain=1")
     process.type_bytes(float_bytes([:nan, :half]))
     expect becomes_true(1m, () => process.stdout_bytes() == float_bytes([:zero, :half]))
     expect process.stderr().ends_with(not_finite("a"))
@@ -1134,11 +1105,6 @@ test "a live mix says that a branch isn't finite without waiting for the end" wi
     process.close_input()
     expect process.wait_for_exit(1m) == 1 and process.stderr().count("finite") == 1
   })
-}
-
-// Uses few and short probes, as `run_mix` does.
-fn run_response(arguments: Str, rate: Int = 1000, window: Int = 600) -> CommandResult {
-  run_command("response --probes 2 --rate {rate} --window {window} {arguments}")
 }
 
 test "a response follows the report, and its worst loss may be at a pitch with no row"
@@ -1198,7 +1164,7 @@ test "there's no response without steady delays, even with --delay" with scenari
       "--delay b=0 b=gain=0 c=lose=5000",
       "--delay b=0 a=gain=1 b='delay=211 echo=241'",
     )
-    measured = run_command("measure --probes 2 --rate 1000 --window 600 {arguments}").stdout
+    measured = run_measure("--rate 1000 {arguments}").stdout
     expect run_response(arguments) == CommandResult {
       exit_code: 3,
       stdout: measured + "There's no response, since b has no steady delay.\n",
@@ -1248,9 +1214,7 @@ test "figures are trusted just if no probe differs from the first by over an eig
   }))
 
   with_filters(main, () => {
-    result = run_command(
-      "response --probes {probes} --rate 1000 --window 600 {level} a=gain=-1 b='thump={thump} at={at}'"
-    )
+    result = run_response("{level} a=gain=-1 b='thump={thump} at={at}'", probes: probes)
     expect result.exit_code == if differs { 3 } else { 0 }
     expect result.stdout.ends_with(distrust("b")) == differs
     expect result.stdout.contains("\nWorst loss: ")
@@ -1262,41 +1226,13 @@ test "the first branch that answers differently is named, and only by response" 
   with_filters(main, () => {
     arguments = "--level -12 a=gain=1 b=boost=12015 c=boost=4096"
     expect run_response(arguments).stdout.ends_with("Hz.\n" + distrust("b"))
-    expect run_command("measure --probes 2 --window 600 {arguments}").exit_code == 0
+    expect run_measure(arguments).exit_code == 0
     expect run_mix(arguments, to_bytes([1])) == Mixed { sound: [3] }
 
     unsteady = run_response("{arguments} d=lose=5000")
     expect unsteady.exit_code == 3 and not unsteady.stdout.contains("trusted")
     expect unsteady.stdout.ends_with("There's no response, since d has no steady delay.\n")
   })
-}
-
-type LinearKind = delay | prepend | prefill | skip
-
-data Linear { kind: LinearKind, samples: u8, block: u8, echo: u8, stated: i8?, is_inverted: Bool }
-
-// The longest delay and echo come to 510 samples, which has to be within three quarters of this.
-const linear_window = 700
-
-fn linear_branches(all: [Linear]) -> Text {
-  var words = ""
-  for i, branch in all {
-    words.add(
-      " b{i}='{branch.kind.name}={branch.samples} block={Int(branch.block) + 1} echo={branch.echo}'"
-    )
-  }
-
-  words
-}
-
-fn linear_options(all: [Linear]) -> Text {
-  var words = ""
-  for i, branch in all {
-    if branch.stated is some(delay) { words.add(" --delay b{i}={delay}") }
-    if branch.is_inverted { words.add(" --invert b{i}") }
-  }
-
-  words
 }
 
 // The gain in dB at a rate of 1,000, if `sound` is what became of a click of 1,000.
@@ -1353,7 +1289,7 @@ test "a trimmed mix is the plain one, moved by the overall delay, and loses none
   arguments = linear_options(all) + linear_branches(all)
   recording = to_bytes(input.map(sample => Int(sample)))
   with_filters(main, () => {
-    report = run_command("measure --probes 2 --window {linear_window} {arguments}").stdout
+    report = run_measure(arguments, linear_window).stdout
     plain = run_mix(arguments, recording, linear_window)
     trimmed = run_mix("--trim {arguments}", recording, linear_window)
     expected = trim_by_hand(plain.sound, report, input.size)
