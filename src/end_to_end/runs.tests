@@ -1,9 +1,13 @@
 // Runs the program's commands with few and short probes, which keeps the tests quick.
 import server/scenarios { CommandResult, HostProcess, run_command, start_command }
-import /src/fake_filter { from_bytes }
+import /src/fake_filter { from_bytes, with_filters }
+import /src/main
 
 const few_probes = 2
 const short_window = 600
+
+// Runs a test's commands by the real main, on a machine whose branches are all fake filters.
+pub fn with_bands(scene: fn()) { with_filters(main.main, scene) }
 
 pub fn run_measure(arguments: Str, window: Int = short_window) -> CommandResult {
   run_command("measure {probing(window, few_probes)} {arguments}")
