@@ -102,8 +102,8 @@ test "no mix through two stages that drop or fill is accused, but a slip of thre
 ) with scenarios {
   set_time_limit(120s)
 
-  first = "delay:{delays.0},{each("drop", "fill", "pad")}:{blocks.0}"
-  second = "delay:{delays.1},{each("hold", "drop", "fill", "pad")}:{blocks.1}"
+  first = "prepend:{delays.0},{each("block", "fill", "pad")}:{blocks.0}"
+  second = "prepend:{delays.1},{each("hold", "block", "fill", "pad")}:{blocks.1}"
   with_filters(judge_every_length, () => {
     expect run_command("{first},{second} {blocks.0 + blocks.1}") == CommandResult {}
   })
@@ -111,13 +111,13 @@ test "no mix through two stages that drop or fill is accused, but a slip of thre
 
 test "nor is one whose blocks are hidden by a delay, by each other or by a buffer" with scenarios {
   (stages, block) = each(
-    ("delay:330,fill:441,delay:128,fill:256", 697),
+    ("prepend:330,fill:441,prepend:128,fill:256", 697),
     ("pad:1024", 1024),
     ("pad:511,pad:512", 1023),
-    ("delay:510,drop:511,delay:250,drop:256", 767),
+    ("prepend:510,block:511,prepend:250,block:256", 767),
     ("pad:500,hold:64", 500),
-    ("hold:64,pad:500,drop:3", 503),
-    ("delay:1,fill:352,delay:63,drop:415", 767),  // Its second answer is 830 samples.
+    ("hold:64,pad:500,block:3", 503),
+    ("prepend:1,fill:352,prepend:63,block:415", 767),  // Its second answer is 830 samples.
   )
   with_filters(judge_every_length, () => {
     expect run_command("{stages} {block}") == CommandResult {}

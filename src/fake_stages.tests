@@ -1,12 +1,12 @@
 // Stages of a pipeline that only delay the sound, but may drop or fill a last block. They're
-// written as in "delay:330,fill:441".
+// written as in "prepend:330,fill:441". `prepend` and `block` mean what they do in fake_filter.
 
 pub type Kind =
-  | delay  // writes N samples of silence first
-  | hold   // works on N samples at a time, and passes on a last block as it is
-  | drop   // the same, but drops a last block that isn't full
-  | fill   // the same, but fills it with silence
-  | pad    // passes each sample on at once, and fills its last block when its input ends
+  | prepend  // writes N samples of silence first
+  | block    // works on N samples at a time, and drops a last block that isn't full
+  | hold     // the same, but passes that block on as it is
+  | fill     // the same, but fills it with silence
+  | pad      // passes each sample on at once, and fills its last block when its input ends
 
 pub type Stage { kind: Kind, size: Int, taken: Int = 0, held: List<Int> = [] }
 
@@ -15,7 +15,7 @@ pub fn parse(text: Str) -> List<Stage> {
     (name, some(digits)) = word.cut(':') else panic("a stage is KIND:N")
     kind = Kind.from_name(name) else panic("no such kind of stage")
     size = digits.to_int() else panic("a stage's size is a number")
-    Stage { kind, size, held: List.filled(if kind is :delay { size } else { 0 }, 0) }
+    Stage { kind, size, held: List.filled(if kind is :prepend { size } else { 0 }, 0) }
   })
 }
 
@@ -24,10 +24,10 @@ pub fn pass(edit stages: [Stage], take sound: List<Int>, is_last: Bool = false) 
   for edit stage in stages {
     stage.taken += sound.size
     sound = replace(edit stage.held, []) + sound
-    if stage.kind is :delay { continue }
+    if stage.kind is :prepend { continue }
     if is_last and stage.kind is :fill | :pad {
       sound.grow_by(stage.taken.round_up(stage.size) - stage.taken, 0)
-    } else if stage.kind is :drop or (not is_last and stage.kind is not :pad) {
+    } else if stage.kind is :block or (not is_last and stage.kind is not :pad) {
       stage.held = sound.split_off(sound.size - sound.size % stage.size)
     }
   }
@@ -40,9 +40,9 @@ pub fn surplus(stages: [Stage], input_size: Int) -> Int {
   var size = input_size
   for stage in stages {
     size = match stage.kind {
-      :delay => size + stage.size
+      :prepend => size + stage.size
       :hold => size
-      :drop => size - size % stage.size
+      :block => size - size % stage.size
       :fill | :pad => size.round_up(stage.size)
     }
   }
@@ -54,7 +54,7 @@ pub fn surplus(stages: [Stage], input_size: Int) -> Int {
 pub fn period(stages: [Stage]) -> Int {
   var multiple = 1
   for stage in stages {
-    if stage.kind is :drop | :fill | :pad { multiple *= stage.size / stage.size.gcd(multiple) }
+    if stage.kind is :block | :fill | :pad { multiple *= stage.size / stage.size.gcd(multiple) }
   }
 
   multiple
