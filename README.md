@@ -124,8 +124,8 @@ and ringing whose sum is silent don't make the mix longer. An empty recording al
 Bands whose peaks are lined up can still cancel each other. `response` measures in the same way, and
 then shows the gains in dB. It needs a `--rate` over 250.
 
-    $ bands response --rate 1000 low='python3 test/fir.py 0.25 0.5 0.25' \
-        high='python3 test/fir.py 0 0 0 0.25 -0.5 0.25'
+    $ bands response --rate 1000 low='python3 test/filters/fir.py 0.25 0.5 0.25' \
+        high='python3 test/filters/fir.py 0 0 0 0.25 -0.5 0.25'
     branch  delay  input needed  padding
     low         1             1        3
     high        4             1        0

@@ -2,11 +2,9 @@
 # Checks the clicks that real branches are sent, and the note for one that's clipped.
 set -eu
 . "$(dirname "$0")/helpers.sh"
-cp "$(dirname "$0")/fir.py" .
 
 # This branch loses a sample after the last probe's click, so the mix sends it a sixth.
-lose='dd bs=2 count=36000 iflag=fullblock status=none; head -c 2 > /dev/null; cat'
-expect_exit 3 "$PROGRAM" mix --level -24 a="tee -a heard | { $lose; }" < /dev/null
+expect_exit 3 "$PROGRAM" mix --level -24 a="tee -a heard | { $(losing 36000 1); }" < /dev/null
 od -An -v -td2 -w2 heard | grep -v ' 0$' | uniq -c > clicks
 expect_line clicks '^ +6 +2068$'
 [ "$(wc -l < clicks)" = 1 ]

@@ -96,8 +96,8 @@ Overall delay: 16 samples (1.00 ms), set by late.
 With the wait for input: at least 255 samples (15.94 ms), set by blocks.
 END
 
-dd='dd bs=2 iflag=fullblock status=none'
-expect_exit 3 "$PROGRAM" measure dry=cat wet="$dd count=15000; $dd count=2 > /dev/null; cat"
+# This branch slips between two clicks.
+expect_exit 3 "$PROGRAM" measure dry=cat wet="$(losing 15000 2)"
 diff - out <<'END'
 branch   delay  input needed  padding
 dry          0             1        -

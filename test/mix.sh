@@ -3,16 +3,8 @@
 set -eu
 . "$(dirname "$0")/helpers.sh"
 
-# Writes half an hour at 16 kHz, and what three delays of up to 1,000 samples should make of it.
-python3 - <<'END'
-import random
-from array import array
-random.seed(1)
-sound = [random.randint(-10000, 10000) for _ in range(28_801)]
-open("in", "wb").write(array("h", sound).tobytes() * 1000)
-open("expected", "wb").write(bytes(2000) + array("h", (3 * x for x in sound)).tobytes() * 1000)
-END
-
+# The slowest of these three branches delays by 1,000 samples.
+write_half_hour 1000 3
 late='late=head -c 2000 /dev/zero; cat'
 blocks='blocks=(head -c 14 /dev/zero; cat) | dd bs=50001 iflag=fullblock status=none'
 expect_exit 0 "$PROGRAM" mix "$late" "$blocks" plain=cat < in
@@ -23,12 +15,7 @@ cat in | expect_exit 0 "$PROGRAM" mix "$late" "$blocks" all_at_once='cat > whole
 cmp out expected
 
 # This one answers its first sample, though it works on 256 at a time and drops the last of them.
-cat > blocks.py <<'END'
-import os, sys
-while len(block := sys.stdin.buffer.read(512)) == 512:
-    os.write(1, block)
-END
-head -c 500 in | expect_exit 0 "$PROGRAM" mix a='(head -c 510 /dev/zero; cat) | python3 blocks.py'
+head -c 500 in | expect_exit 0 "$PROGRAM" mix a='(head -c 510 /dev/zero; cat) | python3 blocks.py 256'
 (head -c 510 /dev/zero; head -c 500 in) | cmp - out
 
 # A branch passes its probes, and crashes in the mix.
@@ -107,7 +94,6 @@ expect_line err '^bands: fails: it exited with code 7$'
 expect_none_left
 
 # The inverted branch gives -32,768 for the second sample.
-cp "$(dirname "$0")/fir.py" .
 printf '\1\0\0@\3\0' > in
 expect_exit 0 "$PROGRAM" mix --invert twice twice='python3 fir.py -2' once='python3 fir.py 0 -1' < in
 expect_line err '^The output of twice is inverted, as --invert says.$'

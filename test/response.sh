@@ -2,7 +2,6 @@
 # Takes the responses of real filters.
 set -eu
 . "$(dirname "$0")/helpers.sh"
-cp "$(dirname "$0")/fir.py" .
 
 set -- low='python3 fir.py 0.25 0.5 0.25' high='python3 fir.py 0 0 0 0.25 -0.5 0.25'
 expect_exit 0 "$PROGRAM" response --rate 1000 "$@"
@@ -90,8 +89,7 @@ With the wait for input: at least 1 sample (1.25 ms), set by loud.
 Worst loss: 0.0 dB at 125 Hz.
 END
 
-slip='dd bs=2 count=20000 iflag=fullblock status=none; head -c 2 > /dev/null; cat'
-expect_exit 3 "$PROGRAM" response --rate 1000 --delay wet=0 dry=cat wet="$slip"
+expect_exit 3 "$PROGRAM" response --rate 1000 --delay wet=0 dry=cat wet="$(losing 20000 1)"
 diff - out <<'END'
 branch   delay  input needed  padding
 dry          0             1        0

@@ -7,12 +7,6 @@ printf '\1\0\2\0\3\0' > short
 printf '\2\0\4\0\6\0' > doubled
 head -c 320000 /dev/zero > long
 
-# Prints a command that passes $1 samples, drops $2 and passes the rest.
-losing() {
-  dd='dd bs=2 iflag=fullblock status=none'
-  echo "$dd count=$1; $dd count=$2 > /dev/null; cat"
-}
-
 expect_exit 3 "$PROGRAM" mix dry=cat wet="$(losing 50000 2000)" < long
 expect_line err "^The delay of wet didn't hold during the mix: it lost 2,000 samples or more.$"
 cmp out long
@@ -34,14 +28,6 @@ expect_exit 0 "$PROGRAM" mix --delay wet=0 dry=cat wet="$(losing 20000 1)" < sho
 expect_line err '^The delay of wet varies between probes'
 cmp out doubled
 
-# blocks.py N works on N samples at a time, and drops a last block that isn't full.
-cat > blocks.py <<'END'
-import os, sys
-size = 2 * int(sys.argv[1])
-while len(block := sys.stdin.buffer.read(size)) == size:
-    os.write(1, block)
-END
-
 # These stages drop far less of this mix than of any shortened run, so the probes' count must stand.
 stages='python3 blocks.py 441 | python3 blocks.py 320 | python3 blocks.py 256'
 head -c 206 long | expect_exit 0 "$PROGRAM" mix a="(head -c 880 /dev/zero; cat) | $stages"
@@ -50,20 +36,13 @@ head -c 206 long | expect_exit 0 "$PROGRAM" mix a="(head -c 880 /dev/zero; cat) 
 expect_exit 0 "$PROGRAM" mix --probes 2 a='dd bs=100000 iflag=fullblock conv=sync status=none' < short
 cmp out short
 
-cat > pad.py <<'END'
-# Passes s16 samples on at once, and fills its last block of 1,024 when its input ends.
-import os
-n = 0
-while b := os.read(0, 65536): n += os.write(1, b)
-os.write(1, bytes(-n % 2048))
-END
-
 # Mixes the file `in`, and checks that nothing follows the report.
 expect_no_warning() {
   expect_exit 0 "$PROGRAM" mix "$@" < in
-  tail -n 1 err | grep -q '^With the wait for input'
+  expect_warnings
 }
 
+# This branch's answers show no block, but it fills a last one.
 cp short in
 expect_no_warning --window 33268 a='python3 pad.py'
 cmp out short

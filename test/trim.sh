@@ -2,7 +2,6 @@
 # Puts the mix of real branches in step with the recording.
 set -eu
 . "$(dirname "$0")/helpers.sh"
-cp "$(dirname "$0")/fir.py" .
 
 # Takes the recording and the mix as printf formats, and then the rest of the command line.
 expect_trimmed() {
@@ -46,14 +45,7 @@ With the wait for input: at least 2 samples, set by late.
 END
 
 # Half an hour at 16 kHz, with a delay that's longer than a pipe's chunk.
-python3 - <<'END'
-import random
-from array import array
-random.seed(1)
-sound = [random.randint(-10000, 10000) for _ in range(28_801)]
-open("in", "wb").write(array("h", sound).tobytes() * 1000)
-open("expected", "wb").write(array("h", (2 * x for x in sound)).tobytes() * 1000)
-END
+write_half_hour 0 2
 cat in | expect_exit 0 "$PROGRAM" mix --trim --window 100000 dry=cat late='head -c 140002 /dev/zero; cat'
 cmp out expected
 
@@ -62,6 +54,5 @@ expect_trimmed '\10\0\20\0\4\0' '\20\0\42\0\14\0\1\0' \
   late='head -c 6 /dev/zero; cat' soft='python3 fir.py 1 0.25'
 expect_warnings 'The mix is 1 sample longer than the recording: soft was still sounding.'
 
-cp "$(dirname "$0")/stick.py" .
 expect_trimmed '\0\0\12\0\24\0' '\0\0\16\0\30\0' --window 64 wet='python3 stick.py'
 expect_warnings 'The mix ends while wet is stuck at a faint, steady level.'
