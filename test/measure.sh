@@ -35,27 +35,8 @@ expect_line out '^creeping +varies '
 expect_line out '^The delay of creeping varies between probes: [0-9]+, '
 
 # One branch thinks for longer than --settle, one has a second thread, and one never rests.
-cat > filter.py <<'END'
-import os, sys, threading, time
-kind = sys.argv[1]
-if kind == "threads":
-    threading.Thread(target=threading.Event().wait, daemon=True).start()
-if kind == "restless":
-    os.set_blocking(0, False)
-is_first = True
-while (block := sys.stdin.buffer.read(12)) != b"":
-    if block is None:
-        time.sleep(0.001)
-        continue
-    if kind == "thinks" and is_first:
-        end = time.monotonic() + 0.3
-        while time.monotonic() < end:
-            pass
-    is_first = False
-    os.write(1, block)
-END
-expect_exit 0 "$PROGRAM" measure --probes 2 --timeout 8s thinks='python3 filter.py thinks' \
-  threads='python3 filter.py threads' restless='python3 filter.py restless'
+expect_exit 0 "$PROGRAM" measure --probes 2 --timeout 8s thinks='python3 awkward.py thinks' \
+  threads='python3 awkward.py threads' restless='python3 awkward.py restless'
 expect_line out '^thinks +0 +6( |$)'
 expect_line out '^threads +0 +about 6( |$)'
 expect_line out '^restless +0 +unknown( |$)'

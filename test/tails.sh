@@ -3,25 +3,6 @@
 set -eu
 . "$(dirname "$0")/helpers.sh"
 
-# filter.py KIND POLE gives y[n] = x[n] + POLE * y[n-1].
-cat > filter.py <<'END'
-import random, sys
-from array import array
-kind, pole = sys.argv[1], float(sys.argv[2])
-code = "f" if kind == "float" else "h"
-y = 0
-while block := sys.stdin.buffer.read1(65536):
-    output = array(code)
-    for x in array(code, block):
-        y = x + pole * y
-        if kind == "fixed":
-            y = round(y)
-        noise = random.gauss(0, 3) if kind == "noisy" else 0
-        output.append(y if kind == "float" else round(y + noise))
-    sys.stdout.buffer.write(output.tobytes())
-    sys.stdout.buffer.flush()
-END
-
 printf '\200\076' > s16    # 16000
 printf '\0\0\0\077' > f32  # 0.5
 
@@ -30,56 +11,36 @@ expect_size() {
 }
 
 # This is still at 604 when the default window ends, and rounds to 0 after 103,730 samples.
-expect_exit 1 "$PROGRAM" mix a=cat b='python3 filter.py exact 0.9999' < s16
+expect_exit 1 "$PROGRAM" mix a=cat b='python3 ring.py exact 0.9999' < s16
 expect_line err '^The probes heard b still sounding after --window.$'
 expect_line err '^The end of b is cut off: it was still sounding after --window.$'
-expect_exit 0 "$PROGRAM" mix --window 110000 a=cat b='python3 filter.py exact 0.9999' < s16
+expect_exit 0 "$PROGRAM" mix --window 110000 a=cat b='python3 ring.py exact 0.9999' < s16
 expect_size $((2 * 103730))
 
 # Neither of these has reached 0 when the window ends, but the second is far too faint to matter.
-expect_exit 1 "$PROGRAM" mix --format f32 a=cat b='python3 filter.py float 0.9999' < f32
+expect_exit 1 "$PROGRAM" mix --format f32 a=cat b='python3 ring.py float 0.9999' < f32
 expect_line err '^The end of b is cut off: '
-expect_exit 0 "$PROGRAM" mix --format f32 a=cat b='python3 filter.py float 0.999' < f32
+expect_exit 0 "$PROGRAM" mix --format f32 a=cat b='python3 ring.py float 0.999' < f32
 
-expect_exit 0 "$PROGRAM" mix a=cat b='python3 filter.py noisy 0.5' < s16
-expect_exit 1 "$PROGRAM" mix --delay b=0 a=cat b='python3 filter.py noisy 0.9999' < s16
+expect_exit 0 "$PROGRAM" mix a=cat b='python3 ring.py noisy 0.5' < s16
+expect_exit 1 "$PROGRAM" mix --delay b=0 a=cat b='python3 ring.py noisy 0.9999' < s16
 expect_line err '^The end of b is cut off: '
 
 # Noise doesn't make a trimmed mix longer.
-expect_exit 0 "$PROGRAM" mix --trim a=cat b='python3 filter.py noisy 0' < s16
+expect_exit 0 "$PROGRAM" mix --trim a=cat b='python3 ring.py noisy 0' < s16
 expect_size 2
 
 # Rounding holds this one at 50 for ever.
-expect_exit 0 "$PROGRAM" mix a=cat b='python3 filter.py fixed 0.99' < s16
+expect_exit 0 "$PROGRAM" mix a=cat b='python3 ring.py fixed 0.99' < s16
 expect_line err '^The mix ends while b is stuck at a faint, steady level.$'
 
 # A branch that holds all of its output until its input ends is checked too.
-expect_exit 1 "$PROGRAM" mix a=cat b='cat > whole; python3 filter.py exact 0.9999 < whole' < s16
+expect_exit 1 "$PROGRAM" mix a=cat b='cat > whole; python3 ring.py exact 0.9999 < whole' < s16
 expect_line err '^The end of b is cut off: '
 
 # This one scales its output by its input's peak, so a run of silence gives 0/0, which isn't noise.
-cat > scaled.py <<'END'
-import math, sys
-from array import array
-sound = array("f", sys.stdin.buffer.read())
-peak = max(map(abs, sound), default=0)
-sys.stdout.buffer.write(array("f", (x / peak if peak else math.nan for x in sound)).tobytes())
-END
-expect_exit 1 "$PROGRAM" mix --format f32 b='python3 filter.py float 0.9999 | python3 scaled.py' < f32
+expect_exit 1 "$PROGRAM" mix --format f32 b='python3 ring.py float 0.9999 | python3 scaled.py' < f32
 expect_line err '^The end of b is cut off: '
-
-cat > tick.py <<'END'
-# Passes s16 samples on, and adds its argument to sample 100, as rare dither might.
-import sys
-from array import array
-n = 0
-while len(b := sys.stdin.buffer.read(8)) == 8:
-    x = array("h", b)
-    if n == 100: x[0] += int(sys.argv[1])
-    sys.stdout.buffer.write(x.tobytes())
-    sys.stdout.buffer.flush()
-    n += 4
-END
 
 # Sample 100 comes after the window, and before the silence in which the branch's noise is measured.
 printf '\1\0\2\0\3\0' > in
