@@ -115,19 +115,6 @@ expect_exit 0 "$PROGRAM" response --rate 9223372036854775807 --invert b a=cat b=
 expect_line out '^For a worst loss of 0.0 dB, use: --delay a=0 --delay b=0 --delay c=0$'
 
 # Some delays put this steep crossover out of phase in just a narrow range of pitches.
-cat > butter.py <<'END'
-import sys, math, struct
-sign, order = map(int, sys.argv[1:])  # 1 for a low-pass, -1 for a high-pass
-k = math.tan(math.pi * 7000 / 16000)
-x = [v for v, in struct.iter_unpack("h", sys.stdin.buffer.read())]
-for i in range(1, order, 2):
-    d, u, v = 2 * k * math.sin(math.pi * i / 2 / order), 0, 0
-    for n in range(len(x)):
-        w = (x[n] - 2 * (k * k - 1) * u - (1 - d + k * k) * v) / (1 + d + k * k)
-        x[n], u, v = k ** (1 + sign) * (w + 2 * sign * u + v), w, u
-sys.stdout.buffer.write(struct.pack(f"{len(x)}h", *map(round, x)))
-END
-
 set -- --window 512 low='python3 butter.py 1 8' high='python3 butter.py -1 4'
 expect_exit 0 "$PROGRAM" response --rate 16000 "$@"
 diff - out <<'END'
@@ -173,17 +160,6 @@ expect_exit 0 "$PROGRAM" mix $advice "$@" < tone
 [ "$(od -An -v -td2 -w2 -j 4000 -N 2000 out | sort -n | tail -n 1)" -ge 10000 ]
 
 # What this filter makes of a click depends on where in a block the click falls.
-cat > bins.py <<'END'
-# An s16 low-pass that keeps the bins up to a sixteenth of the rate, in each block of 64 alone.
-import math, sys
-from array import array
-h = [(1 + 2 * sum(math.cos(math.pi * k * n / 32) for k in range(1, 5))) / 64 for n in range(64)]
-while len(b := sys.stdin.buffer.read(128)) == 128:
-    x = [(j, v) for j, v in enumerate(array("h", b)) if v]
-    sys.stdout.buffer.write(array("h", [round(sum(v * h[i - j] for j, v in x)) for i in range(64)]).tobytes())
-    sys.stdout.buffer.flush()
-END
-
 expect_exit 3 "$PROGRAM" response --rate 16000 low='python3 bins.py'
 diff - out <<'END'
 branch  delay  input needed  padding
@@ -217,18 +193,6 @@ The figures can't be trusted, since low answers each click differently.
 END
 
 # A difference of just an eighth of the first probe's peak is let pass.
-cat > step.py <<'END'
-# An s16 gain that turns a click of 16,384 into 8,000 at first, and into 9,000 from sample 8,192 on.
-import sys
-from array import array
-n = 0
-while len(b := sys.stdin.buffer.read(128)) == 128:
-    gain = (8000 if n < 8192 else 9000) / 16384
-    sys.stdout.buffer.write(array("h", [round(gain * v) for v in array("h", b)]).tobytes())
-    sys.stdout.buffer.flush()
-    n += 64
-END
-
 expect_exit 0 "$PROGRAM" response --rate 1000 warm='python3 step.py'
 diff - out <<'END'
 branch  delay  input needed  padding
@@ -249,13 +213,6 @@ Worst loss: 0.0 dB at 125 Hz.
 END
 
 # The first probe has no room for what this filter gives 5,000 samples before the click.
-cat > early.py <<'END'
-import sys
-from array import array
-x = array("h", sys.stdin.buffer.read()) + array("h", [0] * 5000)
-sys.stdout.buffer.write(array("h", (x[n] + x[n + 5000] // 2 for n in range(len(x) - 5000))).tobytes())
-END
-
 expect_exit 3 "$PROGRAM" response --rate 1000 a='python3 early.py'
 expect_line out "^The figures can't be trusted, since a answers each click differently.$"
 
