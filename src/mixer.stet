@@ -332,7 +332,12 @@ fn Mixer.end_input(edit self) {
     limit == old @input_size + (old @channels)[Tail.end_mix_at.calls.size].reach
   }
 
-  for edit channel in @channels { channel.tail.end_mix_at(@input_size + channel.reach) }
+  for index, edit channel in @channels {
+    invariant Tail.end_mix_at.calls.size == index
+    invariant every i, other in @channels { other.reach == (old @channels)[i].reach }
+
+    channel.tail.end_mix_at(@input_size + channel.reach)
+  }
 
   @pipes.send(List.filled(2 * @flush_size, i32(0)))
   @pipes.close()
