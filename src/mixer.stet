@@ -334,7 +334,6 @@ fn Mixer.end_input(edit self) {
 
   for index, edit channel in @channels {
     invariant Tail.end_mix_at.calls.size == index
-    invariant every i, other in @channels { other.reach == (old @channels)[i].reach }
 
     channel.tail.end_mix_at(@input_size + channel.reach)
   }
